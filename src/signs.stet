@@ -1,0 +1,33 @@
+// What the campers see and hear, and what really lay behind it.
+
+pub type Dread = calm | eerie | dire
+
+// Something that's noticed in the dark. Several very different creatures can cause the same one.
+pub data Omen { dread: Dread, text: Text }
+
+// All that the campers are told of a reaction before dawn.
+pub type Sign = omen(Omen) | eyes(Int)
+
+// The reason is kept back until dawn.
+pub data Reaction { sign: Sign, reason: Text }
+
+pub fn calm(text: Str) -> Omen { Omen { dread: :calm, text } }
+pub fn eerie(text: Str) -> Omen { Omen { dread: :eerie, text } }
+pub fn dire(text: Str) -> Omen { Omen { dread: :dire, text } }
+
+pub fn Omen.because(self, reason: Str) -> Reaction { Reaction { sign: :omen(self), reason } }
+
+pub fn Sign.dread(self) -> Dread {
+  match self {
+    :omen(omen) => omen.dread
+    // If one count were worse than the others, every night that began with a count would get it.
+    :eyes(_) => :eerie
+  }
+}
+
+pub fn Sign.text(self) -> Text {
+  match self {
+    :omen(omen) => omen.text
+    :eyes(count) => "You count {count} eyes. You count again, to be sure: {count}."
+  }
+}

@@ -1,0 +1,28 @@
+// The things that can be tried on a creature, and the one function that says how it reacts.
+import ./creature { Creature }
+import ./fire { Fire }
+import ./scraps { Scrap }
+import ./signs { Reaction }
+
+pub type Action = count_eyes | throw(Scrap)
+
+// An action, and the conditions that it was tried under. The spec calls this a test.
+pub data Trial { action: Action, fire: Fire }
+
+pub fn react(beast: Creature, trial: Trial) -> Reaction {
+  match trial.action {
+    :count_eyes => Reaction {
+      sign: :eyes(beast.eyes.count),
+      reason: "You counted right. All {beast.eyes.name} are its own, and it is vain about them.",
+    }
+    :throw(scrap) => scraps.react(beast, scrap, trial.fire)
+  }
+}
+
+// What's said as the action is taken.
+pub fn Action.narration(self) -> Text {
+  match self {
+    :count_eyes => "You shade your face from the fire, and count."
+    :throw(scrap) => scrap.narration
+  }
+}

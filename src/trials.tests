@@ -1,0 +1,78 @@
+import ./creature
+
+pub fn all_actions() -> List<Action> {
+  var actions: List<Action> = [:count_eyes]
+  actions.extend(Scrap.all.map(scrap => Action.throw(scrap)))
+  actions
+}
+
+pub fn all_trials() -> List<Trial> {
+  all_actions().flat_map(action => Fire.all.map(fire => Trial { action, fire }))
+}
+
+test "every trial tells some creatures from others" {
+  for trial in all_trials() {
+    expect Set.of(creature.all().map(beast => react(beast, trial).sign.text())).size >= 2
+  }
+}
+
+test "a count gives the creature's number of eyes" {
+  fire = each(Fire.all)
+  for beast in creature.all() {
+    digit = match beast.eyes {
+      :two => "2"
+      :three => "3"
+      :seven => "7"
+    }
+
+    expect react(beast, Trial { action: :count_eyes, fire }).sign.text()
+      == "You count {digit} eyes. You count again, to be sure: {digit}."
+  }
+}
+
+// Phrases that give something away, and whether each would be true of this creature and this fire.
+fn giveaways(beast: Creature, fire: Fire) -> List<(Text, Bool)> {
+  [
+    ("tiny", beast.bulk == :tiny),
+    ("is small", beast.bulk is :tiny | :middling),
+    ("its big", beast.bulk is :large | :huge),
+    ("its weight", beast.bulk is :large | :huge),
+    ("huge", beast.bulk == :huge),
+    ("loves meat", beast.appetite == :meat),
+    ("doesn't eat meat", beast.appetite != :meat),
+    ("loves sweets", beast.appetite == :sweets),
+    ("doesn't eat sweets", beast.appetite != :sweets),
+    ("loves socks", beast.appetite == :wool),
+    ("loves spoons", beast.appetite == :tin),
+    ("loves embers", beast.appetite == :embers),
+    ("prowl", beast.gait == :prowls),
+    ("feet", beast.gait == :prowls),
+    ("hopp", beast.gait == :hops),
+    ("hops", beast.gait == :hops),
+    ("foot", beast.gait != :slithers),
+    ("slither", beast.gait == :slithers),
+    ("climb", beast.gait == :climbs),
+    ("up a tree", beast.gait == :climbs),
+    ("its tree", beast.gait == :climbs),
+    ("fears fire", beast.fear == :fire),
+    ("fears loud noises", beast.fear == :noise),
+    ("fears the dark", beast.fear == :dark),
+    ("hates being alone", beast.fear == :solitude),
+    ("two", beast.eyes == :two),
+    ("third eye", beast.eyes == :three),
+    ("three", beast.eyes == :three),
+    ("seven", beast.eyes == :seven),
+    ("fire was low", fire == :low),
+    ("fire was high", fire == :high),
+  ]
+}
+
+test "no reason gives a creature a part that it doesn't have" {
+  trial = each(all_trials())
+  for beast in creature.all() {
+    reason = react(beast, trial).reason
+    for (phrase, is_true) in giveaways(beast, trial.fire) {
+      expect is_true or not reason.contains(phrase)
+    }
+  }
+}
