@@ -1,5 +1,5 @@
-import ./creature
+import ./storyteller { Storyteller }
 
 fn main() {
-  Console.print("{creature.all().size} creatures could be out there.")
+  Console.print("{Storyteller.new().suspects.size} creatures could be out there.")
 }

@@ -1,0 +1,84 @@
+// The storyteller never picks a creature during the night. It holds all that could still be out
+// there, narrates what one of them would do, and lets go of those that would have done otherwise.
+import random { Rng }
+import ./creature { Creature }
+import ./hours { Hour }
+import ./signs { Dread, Sign }
+import ./trials { Trial }
+
+pub data Clue { hour: Hour, trial: Trial, sign: Sign }
+
+pub fn sign_of(beast: Creature, trial: Trial) -> Sign { trials.react(beast, trial).sign }
+
+pub spec fn fits(beast: Creature, clues: [Clue]) -> Bool {
+  every clue in clues { sign_of(beast, clue.trial) == clue.sign }
+}
+
+pub type Storyteller { pub readonly clues: List<Clue>, pub readonly suspects: List<Creature> }
+  // At least one creature fits everything narrated so far, and relief is still possible.
+  claim any beast in @suspects { beast.is_harmless() }
+  // The suspects are all of the creatures that fit, and no others.
+  claim every beast: Creature { @suspects.has(beast) == fits(beast, @clues) }
+  // No two clues give different results for the same test under the same conditions.
+  claim every first in @clues {
+    every second in @clues {
+      if first.trial == second.trial { first.sign == second.sign }
+    }
+  }
+
+pub fn Storyteller.new() -> Storyteller {
+  claim result.clues.is_empty()
+
+  Storyteller { clues: [], suspects: creature.all() }
+}
+
+// Decides what comes of a trial, and holds the rest of the story to it.
+pub fn Storyteller.tell(edit self, trial: Trial, hour: Hour, edit rng: Rng) -> Sign {
+  claim @clues == old @clues + [Clue { hour, trial, sign: result }]
+
+  // It rules out every creature that would have done something else, and no other.
+  claim every beast: Creature {
+    @suspects.has(beast) == ((old @suspects).has(beast) and sign_of(beast, trial) == result)
+  }
+
+  sign = sign_of(best_for_story(@harmless_suspects(), trial, hour, edit rng), trial)
+  @suspects.retain(beast => sign_of(beast, trial) == sign)
+  @clues.push(Clue { hour, trial, sign })
+  sign
+}
+
+// Settles on the creature that was out there all along.
+pub fn Storyteller.reveal(self, edit rng: Rng) -> Creature {
+  claim fits(result, @clues) and result.is_harmless()
+  claim every clue in @clues {
+    if clue.sign is :eyes(counted) { counted == result.eyes.count }
+  }
+
+  candidates = @harmless_suspects()
+  candidates[rng.below(candidates.size)]
+}
+
+fn Storyteller.harmless_suspects(self) -> List<Creature> {
+  @suspects.filter(beast => beast.is_harmless())
+}
+
+// Returns a candidate whose reaction suits the hour best. Ties go by chance.
+fn best_for_story(candidates: [Creature], trial: Trial, hour: Hour, edit rng: Rng) -> Creature {
+  claim candidates.has(result)
+
+  var backers = Map<Sign, Int>()
+  for beast in candidates { backers.increment(sign_of(beast, trial)) }
+
+  var shuffled = copy candidates
+  rng.shuffle(edit shuffled)
+  shuffled.min_by(beast => {
+    sign = sign_of(beast, trial)
+    misfit(hour, sign.dread(), backers[sign])
+  }) else panic("a harmless creature always fits")
+}
+
+// How badly an outcome would suit the story, if it left this many harmless creatures. Keeping the
+// reserve comes before the mood, since a creature that's decided early leaves no choice of mood.
+fn misfit(hour: Hour, dread: Dread, left: Int) -> (Bool, Int) {
+  (left < hour.reserve, (Int(dread) - Int(hour.mood)).abs())
+}

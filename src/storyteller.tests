@@ -1,0 +1,43 @@
+import ./trials { all_trials }
+
+const bacon = Trial { action: :throw(:bacon), fire: :high }
+
+test "it gives the hour's mood, when it can" (seed: u32) {
+  hour = each(Hour.all)
+  var teller = Storyteller.new(), rng = random.new(seed)
+  expect teller.tell(bacon, hour, edit rng).dread() == hour.mood
+}
+
+test "it gives up the mood to keep enough creatures in reserve" {
+  expect misfit(:midnight, :calm, 14) < misfit(:midnight, :dire, 13)
+  expect misfit(:midnight, :dire, 14) < misfit(:midnight, :eerie, 500)
+  expect misfit(:midnight, :eerie, 14) < misfit(:midnight, :calm, 500)
+}
+
+test "a repeated test has the same result, though the mood has changed" (seed: u32) {
+  var teller = Storyteller.new(), rng = random.new(seed)
+  first = teller.tell(bacon, :midnight, edit rng)
+  expect teller.tell(bacon, :five, edit rng) == first
+}
+
+data Step { which: u8, hour: Hour }
+
+test "the suspects are the creatures that would have told the same story" (
+  seed: u32,
+  steps: List<Step>,
+) {
+  choices = all_trials()
+  var teller = Storyteller.new(), rng = random.new(seed), story = List<(Trial, Text)>()
+  for step in steps {
+    trial = choices[Int(step.which) % choices.size]
+    sign = teller.tell(trial, step.hour, edit rng)
+    story.push((trial, sign.text()))
+  }
+
+  fitting = creature.all().filter(beast => {
+    story.all(((trial, told)) => trials.react(beast, trial).sign.text() == told)
+  })
+
+  expect teller.suspects == fitting
+  expect fitting.has(teller.reveal(edit rng))
+}
