@@ -1,0 +1,62 @@
+// A typed line, with its case and punctuation taken out so that phrases can be found in it.
+
+pub type Sentence { words: List<Text> }
+
+pub fn Sentence.new(line: Str) -> Sentence {
+  var plain = ""
+  for letter in line.lower_ascii().chars {
+    match letter {
+      'a'..='z' | '0'..='9' => plain.push_char(letter)
+      '\'' | '’' => {}  // "Don't" is one word.
+      else => plain.push(' ')
+    }
+  }
+
+  Sentence { words: plain.words().map(word => copy word) }
+}
+
+// Returns how many words come before the earliest of these phrases, which have commas between them.
+// A phrase also matches its plural.
+pub fn Sentence.find(self, phrases: Str) -> Int? {
+  phrases.split(',').filter_map(phrase => @find_phrase(phrase.words().list())).min()
+}
+
+fn Sentence.find_phrase(self, phrase: [Str]) -> Int? {
+  for start in 0..=@words.size - phrase.size {
+    if begins_with(@words[start..], phrase) { return start }
+  }
+
+  none
+}
+
+fn begins_with(words: [Text], phrase: [Str]) -> Bool {
+  for at, wanted in phrase {
+    if not is_form_of(words[at], wanted) { return false }
+  }
+
+  true
+}
+
+fn is_form_of(word: Str, singular: Str) -> Bool {
+  word == singular or word.strip_suffix("s") == singular
+}
+
+pub fn Sentence.has(self, phrases: Str) -> Bool { @find(phrases) is not none }
+
+// Whether the sentence is one of these phrases, and nothing more.
+pub fn Sentence.is_just(self, phrases: Str) -> Bool {
+  whole = @words.join(" ")
+  phrases.split(',').any(phrase => phrase.trim() == whole)
+}
+
+// Whether the sentence is one of these things, such as "socks" or "a sock", and nothing more.
+pub fn Sentence.is_about(self, things: Str) -> Bool {
+  named = @words.filter(word => word is not "a" | "an" | "the" | "some").join(" ")
+  things.split(',').any(thing => is_form_of(named, thing.trim()))
+}
+
+// Returns the choice whose phrases come earliest in the sentence. The first choice wins a tie.
+pub fn Sentence.first_named<T: Copy>(self, choices: [T], phrases: fn(T) -> Text) -> T? {
+  named = choices.filter_map(choice => @find(phrases(choice)).map(at => (at, choice)))
+  named.min_by(((at, _)) => at).map(((_, choice)) => choice)
+}
