@@ -8,6 +8,8 @@ import ./trials { Trial }
 
 pub data Clue { hour: Hour, trial: Trial, sign: Sign }
 
+pub fn Clue.recap(self) -> Text { "{@hour.label}. {@trial.action.recap()} {@sign.text()}" }
+
 pub fn sign_of(beast: Creature, trial: Trial) -> Sign { trials.react(beast, trial).sign }
 
 pub spec fn fits(beast: Creature, clues: [Clue]) -> Bool {

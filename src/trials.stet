@@ -26,3 +26,11 @@ pub fn Action.narration(self) -> Text {
     :throw(scrap) => scrap.narration
   }
 }
+
+// How the action is remembered afterward.
+pub fn Action.recap(self) -> Text {
+  match self {
+    :count_eyes => "You counted its eyes."
+    :throw(scrap) => "You threw {scrap.noun}."
+  }
+}

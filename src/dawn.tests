@@ -1,0 +1,39 @@
+import ./creature
+import ./trials { Trial }
+
+test "every picture has the creature's number of eyes" {
+  for beast in creature.all() { expect picture(beast).count("O") == beast.eyes.count }
+}
+
+test "a picture" {
+  beast = Creature { bulk: :middling, appetite: :meat, gait: :hops, fear: :dark, eyes: :three }
+  expect picture(beast).lines() == [
+    "      .-----------.",
+    "      (   O O O   )",
+    "      (    vvv    )",
+    "      (           )",
+    "      '____| |____'",
+    "          (___)",
+  ]
+}
+
+test "a clue is recalled, and then explained" {
+  beast = Creature { bulk: :huge, appetite: :tin, gait: :hops, fear: :dark, eyes: :two }
+  trial = Trial { action: :throw(:bacon), fire: :high }
+  expect explanation(beast, Clue { hour: :ten, trial, sign: trials.react(beast, trial).sign })
+    == "10 pm. You threw the bacon. There is a wet snap, and then a long, slow crunching.\n"
+      + "    It backed away from the smell, and sat on a rotten log with all its weight."
+}
+
+test "dawn describes the creature that was counted" (seed: u32) {
+  var teller = Storyteller.new(), rng = random.new(seed)
+  :eyes(count) = teller.tell(Trial { action: :count_eyes, fire: :high }, :eight, edit rng)
+    else panic("a count gives a number")
+  word = match count {
+    2 => "two"
+    3 => "three"
+    else => "seven"
+  }
+
+  expect tell(teller, edit rng).join("\n").contains("it has {word} eyes")
+}
