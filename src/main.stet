@@ -1,5 +1,45 @@
-import ./storyteller { Storyteller }
+import cli
+import io
+import ./commands
+import ./night { Night }
+import ./page
 
-fn main() {
-  Console.print("{Storyteller.new().suspects.size} creatures could be out there.")
+// A campfire story. Type what you do about the eyes in the dark, and at dawn, meet their owner.
+data Options {
+  seed: u64?,  // tell the same story whenever the same things are typed
+}
+
+Options is cli.Cli { seed as "--seed N" }
+
+fn play(seed: u64) {
+  var camp = Night.new(seed), input = io.stdin()
+  page.print(night.opening)
+  page.print([commands.help])
+  while camp.hour is some(hour) {
+    page.print([camp.prompt(hour)])
+    line = input.read_line() else break
+    match commands.parse(line.utf8_lossy()) {
+      :act(action) => page.print(camp.act(action))
+      :help => page.print([commands.help])
+      :unclear(puzzle) => page.print([puzzle.reply])
+      :sleep => break
+      :quit => {
+        page.print(["You zip up the tent. Whatever it was, it will never have to decide."])
+        return
+      }
+    }
+  }
+
+  if camp.hour is not none {
+    page.print(["Somehow, watched all the while, you fall asleep."])
+  }
+
+  page.print(camp.end())
+}
+
+fn main() -> u8 {
+  options = cli.read<Options>("eyes") catch e { return cli.report(e) }
+  play(options.seed else Random.bytes(8).load_le64(0)) catch e { return io.report(1, "eyes: {e}") }
+
+  0
 }

@@ -1,0 +1,52 @@
+import server/scenarios { becomes_true, run_command, start_command }
+
+fn with_game(scene: fn()) { scenarios.run(main, autostart: false, scene) }
+
+fn transcript(arguments: Str, input: Str) -> Text {
+  outcome = run_command(arguments, input: input)
+  expect outcome.exit_code == 0 and outcome.stderr == ""
+  outcome.stdout
+}
+
+test "the night lasts ten actions, and other lines take no time" with scenarios {
+  with_game(() => {
+    story = transcript("", "help\nxyzzy\n" + "count\n".repeat(12))
+    expect story.count("--- 8 pm.") == 3
+    expect story.count("You shade your face") == 10
+    expect story.count("It goes just as before") == 9
+    expect story.contains("--- Dawn ---") and not story.contains("fall asleep")
+  })
+}
+
+test "sleeping, or the end of the input, brings dawn" with scenarios {
+  input = each("sleep\ncount\n", "")
+  with_game(() => {
+    story = transcript("", input)
+    expect story.contains("fall asleep") and story.contains("--- Dawn ---")
+    expect not story.contains("You count")
+  })
+}
+
+test "quitting reveals nothing" with scenarios {
+  with_game(() => { expect not transcript("", "count\nquit\n").contains("Dawn") })
+}
+
+test "a seed repeats its story" with scenarios {
+  with_game(() => {
+    input = "throw bacon\ncount\n"
+    expect transcript("--seed 7", input) == transcript("--seed 7", input)
+    expect transcript("--seed 7", input) != transcript("--seed 8", input)
+    expect run_command("--seed -1").exit_code == 2
+  })
+}
+
+test "each line is answered before the next is typed" with scenarios {
+  with_game(() => {
+    game = start_command("")
+    expect becomes_true(1s, () => game.stdout().contains("--- 8 pm."))
+    game.type_text("throw a sock\n")
+    expect becomes_true(1s, () => game.stdout().contains("--- 9 pm."))
+    game.close_input()
+    expect game.wait_for_exit(1s) == 0
+  })
+}

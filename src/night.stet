@@ -1,0 +1,57 @@
+// One night at the fire, from dusk to dawn. What it has to say is returned as paragraphs.
+import random { Rng }
+import ./dawn
+import ./fire { Fire }
+import ./hours { Hour }
+import ./storyteller { Storyteller }
+import ./trials { Action, Trial }
+
+pub type Night {
+  pub readonly teller: Storyteller,
+  pub readonly hour: Hour? = :eight,  // This is none once it's dawn.
+  fire: Fire = :high,
+  rng: Rng,
+}
+
+pub fn Night.new(seed: u64) -> Night { Night { teller: Storyteller.new(), rng: random.new(seed) } }
+
+pub const opening: List<Text> = [
+  "EYES BEYOND THE FIRE",
+  "It is a long walk back to the road, and the last of the daylight has gone. Supper is over. "
+    + "You are just reaching for the marshmallows when you see them, past the edge of the "
+    + "firelight, between one tree and the next.",
+  "Eyes. They have been there for some time.",
+]
+
+pub fn Night.prompt(self, hour: Hour) -> Text {
+  "--- {hour.label}. The fire is {@fire.name}. What do you do? ---"
+}
+
+// Spends the hour on an action.
+pub fn Night.act(edit self, action: Action) -> List<Text> {
+  hour = @hour else panic("nobody acts after dawn")
+  trial = Trial { action, fire: @fire }
+  is_repeat = @teller.clues.any(clue => clue.trial == trial)
+  had = @teller.suspects.size
+  sign = @teller.tell(trial, hour, edit @rng)
+  @hour = hour.next()
+  [
+    "{action.narration()} {if is_repeat { "It goes just as before. " } else { "" }}{sign.text()}",
+    tally(had, @teller.suspects.size),
+  ]
+}
+
+fn tally(had: Int, left: Int) -> Text {
+  if left == 1 {
+    "(There is only one thing that it can be.)"
+  } else if left == had {
+    "(It could still be any of {left} creatures.)"
+  } else {
+    "(That rules out {had - left}. It could still be any of {left} creatures.)"
+  }
+}
+
+pub fn Night.end(edit self) -> List<Text> {
+  @hour = none
+  dawn.tell(@teller, edit @rng)
+}
