@@ -6,7 +6,7 @@ pub type Dread = calm | eerie | dire
 pub data Omen { dread: Dread, text: Text }
 
 // All that the campers are told of a reaction before dawn.
-pub type Sign = omen(Omen) | eyes(Int)
+pub type Sign = omen(Omen) | eyes(Int) | knocks(is_yes: Bool, Dread)
 
 // The reason is kept back until dawn.
 pub data Reaction { sign: Sign, reason: Text }
@@ -22,6 +22,7 @@ pub fn Sign.dread(self) -> Dread {
     :omen(omen) => omen.dread
     // If one count were worse than the others, every night that began with a count would get it.
     :eyes(_) => :eerie
+    :knocks(_, dread) => dread
   }
 }
 
@@ -29,5 +30,9 @@ pub fn Sign.text(self) -> Text {
   match self {
     :omen(omen) => omen.text
     :eyes(count) => "You count {count} eyes. You count again, to be sure: {count}."
+    :knocks(true, :calm) => "One quick, eager knock. Yes."
+    :knocks(true, _) => "One knock, slow and heavy. Yes."
+    :knocks(false, :calm) => "A knock, and hurriedly another. No."
+    :knocks(false, _) => "A knock. A long, long wait. Another. No."
   }
 }

@@ -3,6 +3,7 @@
 import random { Rng }
 import ./creature { Creature }
 import ./hours { Hour }
+import ./questions
 import ./signs { Dread, Sign }
 import ./trials { Trial }
 
@@ -54,6 +55,12 @@ pub fn Storyteller.reveal(self, edit rng: Rng) -> Creature {
   claim fits(result, @clues) and result.is_harmless()
   claim every clue in @clues {
     if clue.sign is :eyes(counted) { counted == result.eyes.count }
+  }
+
+  claim every clue in @clues {
+    if clue.trial.action is :ask(:whether(guess)) {
+      clue.sign is :knocks(is_yes, _) and is_yes == questions.is_true_of(guess, result)
+    }
   }
 
   candidates = @harmless_suspects()

@@ -1,10 +1,11 @@
 // The things that can be tried on a creature, and the one function that says how it reacts.
 import ./creature { Creature }
 import ./fire { Fire }
+import ./questions { Question }
 import ./scraps { Scrap }
 import ./signs { Reaction }
 
-pub type Action = count_eyes | throw(Scrap)
+pub type Action = count_eyes | throw(Scrap) | ask(Question)
 
 // An action, and the conditions that it was tried under. The spec calls this a test.
 pub data Trial { action: Action, fire: Fire }
@@ -16,6 +17,7 @@ pub fn react(beast: Creature, trial: Trial) -> Reaction {
       reason: "You counted right. All {beast.eyes.name} are its own, and it is vain about them.",
     }
     :throw(scrap) => scraps.react(beast, scrap, trial.fire)
+    :ask(question) => questions.react(beast, question, trial.fire)
   }
 }
 
@@ -24,6 +26,9 @@ pub fn Action.narration(self) -> Text {
   match self {
     :count_eyes => "You shade your face from the fire, and count."
     :throw(scrap) => scrap.narration
+    :ask(:whether(guess)) =>
+      "\"{Question.whether(guess).wording()}\" you shout. \"Knock once for yes, twice for no!\""
+    :ask(question) => "\"{question.wording()}\" you shout."
   }
 }
 
@@ -32,5 +37,6 @@ pub fn Action.recap(self) -> Text {
   match self {
     :count_eyes => "You counted its eyes."
     :throw(scrap) => "You threw {scrap.noun}."
+    :ask(question) => "You shouted, \"{question.wording()}\""
   }
 }

@@ -1,8 +1,18 @@
-import ./creature
+import ./creature { Appetite, Fear, Gait }
+import ./questions { Guess, Topic }
+
+pub fn all_questions() -> List<Question> {
+  var guesses: List<Guess> = [:is_big, :is_small]
+  guesses.extend(Appetite.all.map(appetite => Guess.eats(appetite)))
+  guesses.extend(Gait.all.map(gait => Guess.moves(gait)))
+  guesses.extend(Fear.all.map(fear => Guess.fears(fear)))
+  guesses.map(guess => Question.whether(guess)) + Topic.all.map(topic => Question.open(topic))
+}
 
 pub fn all_actions() -> List<Action> {
   var actions: List<Action> = [:count_eyes]
   actions.extend(Scrap.all.map(scrap => Action.throw(scrap)))
+  actions.extend(all_questions().map(question => Action.ask(question)))
   actions
 }
 
@@ -27,6 +37,21 @@ test "a count gives the creature's number of eyes" {
 
     expect react(beast, Trial { action: :count_eyes, fire }).sign.text()
       == "You count {digit} eyes. You count again, to be sure: {digit}."
+  }
+}
+
+test "the knocks agree with the description that's given at dawn" {
+  (guess, words) = each(
+    (Guess.is_big, "a pony,a haystack"),
+    (Guess.is_small, "a teapot,a sheepdog"),
+    (Guess.eats(:tin), "but spoons"),
+    (Guess.moves(:hops), "It hops"),
+    (Guess.fears(:dark), "afraid of the dark"),
+  )
+  for beast in creature.all() {
+    told = react(beast, Trial { action: :ask(:whether(guess)), fire: :high }).sign.text()
+    is_true = words.split(',').any(word => beast.description().contains(word))
+    expect told.ends_with(if is_true { "Yes." } else { "No." })
   }
 }
 
@@ -62,6 +87,11 @@ fn giveaways(beast: Creature, fire: Fire) -> List<(Text, Bool)> {
     ("third eye", beast.eyes == :three),
     ("three", beast.eyes == :three),
     ("seven", beast.eyes == :seven),
+    ("eats meat", beast.appetite == :meat),
+    ("eats sweets", beast.appetite == :sweets),
+    ("eats socks", beast.appetite == :wool),
+    ("eats spoons", beast.appetite == :tin),
+    ("eats embers", beast.appetite == :embers),
     ("fire was low", fire == :low),
     ("fire was high", fire == :high),
   ]
