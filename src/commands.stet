@@ -1,4 +1,5 @@
 // Works out what the campers mean by a line.
+import ./asking
 import ./scraps { Scrap }
 import ./sentence { Sentence }
 import ./trials { Action }
@@ -11,34 +12,44 @@ pub table Puzzle | reply: Str {
   unknown        | "The storyteller doesn't follow. Type help for some things to try."
   negative       | "Very wise. But what do you do instead?"
   no_scrap       | "You have bacon, marshmallows, socks, spoons, embers, crusts and stones. Throw which?"
+  no_question    | "Go on, then. Type the question, just as you would shout it."
 }
 
 pub const help = """
   Say what you do, in your own words. Each thing you try takes an hour.
     throw     bacon, a marshmallow, a sock, a spoon, an ember, a crust, a stone
+    ask       Who's there? What do you want? Are you big? Do you climb?
+              Do you eat socks? Are you afraid of the dark? ...
     count     its eyes
   These take no time: help, sleep (skip to dawn), quit (never find out).
   """
 
-// What a sentence can start out to do.
+// What a sentence can set out to do. The one that's named earliest counts.
 table Verb | phrases: Str {
   throw    | "throw, toss, fling, lob, chuck, hurl, flick, feed, give, offer"
-  count    | "count, how many eye"
+  count    | "count"
+  ask      | question_openers
+  speak    | "shout, yell, call, say, talk, speak, whisper, tell"
+  greet    | asking.greetings
 }
 
+const question_openers =
+  "ask, who, whos, what, whats, why, where, how, are you, arent you, do you, "
+    + "dont you, can you, will you, would you, have you, did you, is it, does it, is there, are there"
+
 table scrap_phrases(scrap: Scrap) -> Text {
-  :bacon       => "bacon, meat, rasher, sausage, hot dog, hotdog, ham, jerky, bone, steak, burger"
-  :marshmallow => "marshmallow, sweet, candy, chocolate, sugar, honey, cookie, biscuit, smore"
-  :sock        => "sock, wool"
-  :spoon       => "spoon, tin, metal, cutlery, shiny"
-  :ember       => "ember, coal, cinder, brand, burning"
+  :bacon       => asking.food_phrases(:meat)
+  :marshmallow => asking.food_phrases(:sweets)
+  :sock        => asking.food_phrases(:wool)
+  :spoon       => asking.food_phrases(:tin)
+  :ember       => asking.food_phrases(:embers)
   :crust       => "crust, bread, scrap, food, crumb, sandwich, leftover"
   :stone       => "stone, rock, pebble"
 }
 
 pub fn parse(line: Str) -> Command {
   sentence = Sentence(line)
-  if sentence.is_just(", help, h, commands, hint, what can i do, what can we do") { return :help }
+  if wants_help(sentence) { return :help }
   if sentence.is_just("quit, q, exit") { return :quit }
   if sentence.is_just("sleep, go to sleep, go to bed, dawn, wait for dawn, wait until dawn") {
     return :sleep
@@ -51,14 +62,32 @@ pub fn parse(line: Str) -> Command {
       return :act(:throw(named))
     }
 
-    return :unclear(:unknown)
+    return if line.contains("?") { ask(sentence) } else { :unclear(:unknown) }
   }
 
   if is_negated(sentence, verb) { return :unclear(:negative) }
   match verb {
     :throw => if scrap is some(named) { :act(:throw(named)) } else { :unclear(:no_scrap) }
     :count => :act(:count_eyes)
+    :ask | :speak | :greet => ask(sentence)
   }
+}
+
+// A question about what the campers can do is meant for the storyteller, and not for the creature.
+fn wants_help(sentence: Sentence) -> Bool {
+  sentence.is_empty()
+    or sentence.is_just("help, h, commands, hint, what now")
+    or (sentence.find("what, how") == 0
+      and sentence.has("can i, can we, should i, should we, do i, do we"))
+}
+
+fn ask(sentence: Sentence) -> Command {
+  if sentence.has("how many eye") { return :act(:count_eyes) }
+  if sentence.is_just("ask, ask it, ask a question, ask it a question, shout a question") {
+    return :unclear(:no_question)
+  }
+
+  :act(:ask(asking.question_in(sentence)))
 }
 
 fn is_negated(sentence: Sentence, verb: Verb) -> Bool {

@@ -1,3 +1,5 @@
+import ./trials { all_questions }
+
 test "scraps are thrown, in the campers' own words" {
   expect parse("throw bacon") == :act(:throw(:bacon))
   expect parse("We TOSS it some marshmallows!") == :act(:throw(:marshmallow))
@@ -9,16 +11,34 @@ test "scraps are thrown, in the campers' own words" {
 }
 
 test "eyes are counted" {
-  expect parse(each("count", "count the eyes", "How many eyes?")) == :act(:count_eyes)
+  expect parse(each("count", "count the eyes", "How many eyes?", "ask it how many eyes it has"))
+    == :act(:count_eyes)
+}
+
+test "every question is understood as it's narrated" {
+  for question in all_questions().filter(question => question != :open(:other)) {
+    expect parse(question.wording()) == :act(:ask(question))
+  }
+}
+
+test "questions are asked, in the campers' own words" {
+  expect parse(each("hello?", "shout: who goes there", "say hi")) == :act(:ask(:open(:name)))
+  expect parse(each("will you eat us", "ask if it's friendly")) == :act(:ask(:open(:harm)))
+  expect parse(each("hungry?", "what do you eat")) == :act(:ask(:open(:hunger)))
+  expect parse("do you want me to throw bacon?") == :act(:ask(:whether(:eats(:meat))))
+  expect parse("Don't you like the dark?") == :act(:ask(:whether(:fears(:dark))))
+  expect parse("are you lonely") == :act(:ask(:whether(:fears(:solitude))))
+  expect parse("Do you know any French?") == :act(:ask(:open(:other)))
 }
 
 test "commands that take no time" {
-  expect parse(each("help", "?", "", "  ")) == :help
+  expect parse(each("help", "?", "", "  ", "What can we throw?")) == :help
   expect parse("Go to sleep.") == :sleep
   expect parse("QUIT") == :quit
 }
 
 test "a line that isn't clear does nothing" {
+  expect parse("ask") == :unclear(:no_question)
   expect parse("throw the tent") == :unclear(:no_scrap)
   expect parse(each("don't throw the bacon", "Don’t count")) == :unclear(:negative)
   expect parse(each("xyzzy", "eat the bacon", "overthrow hamlet", "quit it")) == :unclear(:unknown)

@@ -15,6 +15,8 @@ pub fn Sentence.new(line: Str) -> Sentence {
   Sentence { words: plain.words().map(word => copy word) }
 }
 
+pub fn Sentence.is_empty(self) -> Bool { @words.is_empty() }
+
 // Returns how many words come before the earliest of these phrases, which have commas between them.
 // A phrase also matches its plural.
 pub fn Sentence.find(self, phrases: Str) -> Int? {

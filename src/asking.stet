@@ -1,0 +1,62 @@
+// Works out which question the campers mean to ask.
+import ./creature { Appetite, Fear, Gait }
+import ./questions { Question }
+import ./sentence { Sentence }
+
+pub table food_phrases(appetite: Appetite) -> Text {
+  :meat   => "bacon, meat, rasher, sausage, hot dog, hotdog, ham, jerky, bone, steak, burger"
+  :sweets => "marshmallow, sweet, candy, chocolate, sugar, honey, cookie, biscuit, smore"
+  :wool   => "sock, wool"
+  :tin    => "spoon, tin, metal, cutlery, shiny"
+  :embers => "ember, coal, cinder, brand, burning"
+}
+
+table gait_phrases(gait: Gait) -> Text {
+  :prowls   => "prowl, prowling, walk, stalk, paw"
+  :hops     => "hop, hopping, jump, leap, bounce"
+  :slithers => "slither, slithering, crawl, slide"
+  :climbs   => "climb, climbing, in a tree, in the tree, up a tree"
+}
+
+table fear_phrases(fear: Fear) -> Text {
+  :fire     => "fire, flame, campfire"
+  :noise    => "noise, loud, shouting, bang"
+  :dark     => "dark, darkness, night"
+  :solitude => "alone, lonely, loneliness, solitude"
+}
+
+// The order matters: "will you eat us" is about harm, and "afraid of being alone" about a fear.
+pub fn question_in(sentence: Sentence) -> Question {
+  fear = sentence.first_named(Fear.all, fear_phrases)
+  if sentence.has("afraid, scared, scare, fear, frightened, frighten, hate, lonely") {
+    return if fear is some(named) { :whether(:fears(named)) } else { :open(:fright) }
+  }
+
+  if sentence.has("hurt, harm, harmless, kill, bite, attack, dangerous, friendly, friend, safe")
+      or sentence.has("eat us, eat me, eat people, eat human, eat camper") {
+    return :open(:harm)
+  }
+
+  if sentence.first_named(Appetite.all, food_phrases) is some(appetite) {
+    return :whether(:eats(appetite))
+  }
+
+  if sentence.first_named(Gait.all, gait_phrases) is some(gait) { return :whether(:moves(gait)) }
+  if sentence.has("big, bigger, large, larger, huge, tall, giant, size") {
+    return :whether(:is_big)
+  }
+
+  if sentence.has("small, smaller, little, tiny") { return :whether(:is_small) }
+  if sentence.has("hungry, eat, food, starving") { return :open(:hunger) }
+  if sentence.has("alone, others, more of you, many of you, many are") { return :open(:company) }
+  if fear is some(named) and sentence.has("like, mind") { return :whether(:fears(named)) }
+  if sentence.has("want, why, need, doing") { return :open(:purpose) }
+  if sentence.has("who, whos, name, what are you, what is it, what it is, anyone, anybody")
+      or sentence.has(greetings) {
+    return :open(:name)
+  }
+
+  :open(:other)
+}
+
+pub const greetings = "hello, hi, hey, hullo, greet, good evening"
