@@ -1,11 +1,12 @@
 // The things that can be tried on a creature, and the one function that says how it reacts.
 import ./creature { Creature }
+import ./deeds { Deed }
 import ./fire { Fire }
 import ./questions { Question }
 import ./scraps { Scrap }
 import ./signs { Reaction }
 
-pub type Action = count_eyes | throw(Scrap) | ask(Question)
+pub type Action = count_eyes | throw(Scrap) | ask(Question) | deed(Deed)
 
 // An action, and the conditions that it was tried under. The spec calls this a test.
 pub data Trial { action: Action, fire: Fire }
@@ -18,6 +19,7 @@ pub fn react(beast: Creature, trial: Trial) -> Reaction {
     }
     :throw(scrap) => scraps.react(beast, scrap, trial.fire)
     :ask(question) => questions.react(beast, question, trial.fire)
+    :deed(deed) => deeds.react(beast, deed, trial.fire)
   }
 }
 
@@ -29,6 +31,7 @@ pub fn Action.narration(self) -> Text {
     :ask(:whether(guess)) =>
       "\"{Question.whether(guess).wording()}\" you shout. \"Knock once for yes, twice for no!\""
     :ask(question) => "\"{question.wording()}\" you shout."
+    :deed(deed) => deed.narration
   }
 }
 
@@ -38,5 +41,6 @@ pub fn Action.recap(self) -> Text {
     :count_eyes => "You counted its eyes."
     :throw(scrap) => "You threw {scrap.noun}."
     :ask(question) => "You shouted, \"{question.wording()}\""
+    :deed(deed) => deed.recap
   }
 }

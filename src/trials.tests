@@ -13,6 +13,7 @@ pub fn all_actions() -> List<Action> {
   var actions: List<Action> = [:count_eyes]
   actions.extend(Scrap.all.map(scrap => Action.throw(scrap)))
   actions.extend(all_questions().map(question => Action.ask(question)))
+  actions.extend(Deed.all.map(deed => Action.deed(deed)))
   actions
 }
 
