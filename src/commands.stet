@@ -1,5 +1,6 @@
 // Works out what the campers mean by a line.
 import ./asking
+import ./deeds { Deed }
 import ./scraps { Scrap }
 import ./sentence { Sentence }
 import ./trials { Action }
@@ -12,6 +13,7 @@ pub table Puzzle | reply: Str {
   unknown        | "The storyteller doesn't follow. Type help for some things to try."
   negative       | "Very wise. But what do you do instead?"
   no_scrap       | "You have bacon, marshmallows, socks, spoons, embers, crusts and stones. Throw which?"
+  no_escape      | "Out there? With that? You think better of it."
   no_question    | "Go on, then. Type the question, just as you would shout it."
 }
 
@@ -20,17 +22,33 @@ pub const help = """
     throw     bacon, a marshmallow, a sock, a spoon, an ember, a crust, a stone
     ask       Who's there? What do you want? Are you big? Do you climb?
               Do you eat socks? Are you afraid of the dark? ...
-    count     its eyes
+    study it  count its eyes, look, listen, shine the flashlight, go closer
+    or        sing, bang the pans, hide, stoke the fire, bank the fire
   These take no time: help, sleep (skip to dawn), quit (never find out).
   """
 
-// What a sentence can set out to do. The one that's named earliest counts.
-table Verb | phrases: Str {
-  throw    | "throw, toss, fling, lob, chuck, hurl, flick, feed, give, offer"
-  count    | "count"
-  ask      | question_openers
-  speak    | "shout, yell, call, say, talk, speak, whisper, tell"
-  greet    | asking.greetings
+// What a sentence can set out to do.
+type Verb = deed(Deed) | throw | count | ask | shout | flee
+
+// The verb that's named earliest counts. Deeds win a tie, so that "feed the fire" isn't a throw.
+const verbs: List<Verb> =
+  Deed.all.map(deed => Verb.deed(deed)) + [:throw, :count, :ask, :shout, :flee]
+
+table verb_phrases(verb: Verb) -> Text {
+  :throw           => "throw, toss, fling, lob, chuck, hurl, flick, feed, give, offer"
+  :count           => "count"
+  :ask             => "{question_openers}, {asking.greetings}, say, talk, speak, whisper"
+  :shout           => "shout, yell, call, holler, tell"
+  :flee            => "run, flee, leave, escape, go home"
+  :deed(:look)     => "look, peer, stare, watch, examine, inspect, squint"
+  :deed(:listen)   => "listen, wait, do nothing, keep still, stay still, sit, freeze, be quiet"
+  :deed(:sing)     => "sing, hum, whistle, song, lullaby, guitar"
+  :deed(:din)      => "bang, clap, scream, roar, make noise, make a noise, make some noise, din, scare, boo, shoo, go away"
+  :deed(:hide)     => "hide, into the tent, in the tent, run into the tent"
+  :deed(:approach) => "approach, closer, walk, toward, go to it, reach, touch, pet, pat, hug"
+  :deed(:shine)    => "shine, flashlight, torch, lantern"
+  :deed(:stoke)    => "stoke, feed the fire, feed fire, build, poke the fire, wood, firewood, log, relight"
+  :deed(:bank)     => "bank, douse, smother, dim, extinguish, put out, fire out, fire down, fire die"
 }
 
 const question_openers =
@@ -56,20 +74,25 @@ pub fn parse(line: Str) -> Command {
   }
 
   scrap = sentence.first_named(Scrap.all, scrap_phrases)
-  verb = sentence.first_named(Verb.all, verb => verb.phrases) else {
+  verb = sentence.first_named(verbs, verb_phrases) else {
     // A bare "bacon" answers "Throw which?".
     if scrap is some(named) and sentence.is_about(scrap_phrases(named)) {
       return :act(:throw(named))
     }
 
-    return if line.contains("?") { ask(sentence) } else { :unclear(:unknown) }
+    return if is_question(line, sentence) { ask(sentence) } else { :unclear(:unknown) }
   }
 
   if is_negated(sentence, verb) { return :unclear(:negative) }
   match verb {
+    :deed(deed) => :act(:deed(deed))
+    :throw if sentence.has("on the fire, onto the fire") and scrap is none => :act(:deed(:stoke))
     :throw => if scrap is some(named) { :act(:throw(named)) } else { :unclear(:no_scrap) }
     :count => :act(:count_eyes)
-    :ask | :speak | :greet => ask(sentence)
+    :ask => ask(sentence)
+    :shout if is_question(line, sentence) => ask(sentence)
+    :shout => :act(:deed(:din))
+    :flee => :unclear(:no_escape)
   }
 }
 
@@ -79,6 +102,10 @@ fn wants_help(sentence: Sentence) -> Bool {
     or sentence.is_just("help, h, commands, hint, what now")
     or (sentence.find("what, how") == 0
       and sentence.has("can i, can we, should i, should we, do i, do we"))
+}
+
+fn is_question(line: Str, sentence: Sentence) -> Bool {
+  line.contains("?") or sentence.has(verb_phrases(:ask)) or sentence.has("question")
 }
 
 fn ask(sentence: Sentence) -> Command {
@@ -92,6 +119,6 @@ fn ask(sentence: Sentence) -> Command {
 
 fn is_negated(sentence: Sentence, verb: Verb) -> Bool {
   sentence.find("dont, not, never, wont, nobody, stop") is some(at)
-    and sentence.find(verb.phrases) is some(verb_at)
+    and sentence.find(verb_phrases(verb)) is some(verb_at)
     and at < verb_at
 }

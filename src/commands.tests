@@ -10,6 +10,19 @@ test "scraps are thrown, in the campers' own words" {
   for scrap in Scrap.all { expect parse("throw {scrap.noun}") == :act(:throw(scrap)) }
 }
 
+test "deeds are done, in the campers' own words" {
+  expect parse(each("look", "peer into the dark")) == :act(:deed(:look))
+  expect parse(each("listen", "do nothing", "wait")) == :act(:deed(:listen))
+  expect parse(each("sing", "we all hum a tune")) == :act(:deed(:sing))
+  expect parse(each("bang the pans", "shout", "yell GO AWAY")) == :act(:deed(:din))
+  expect parse(each("hide", "run into the tent")) == :act(:deed(:hide))
+  expect parse(each("go closer", "pet it")) == :act(:deed(:approach))
+  expect parse(each("shine the flashlight", "use torch")) == :act(:deed(:shine))
+  expect parse(each("stoke the fire", "feed the fire", "throw a log on the fire"))
+    == :act(:deed(:stoke))
+  expect parse(each("bank the fire", "put the fire out")) == :act(:deed(:bank))
+}
+
 test "eyes are counted" {
   expect parse(each("count", "count the eyes", "How many eyes?", "ask it how many eyes it has"))
     == :act(:count_eyes)
@@ -38,6 +51,7 @@ test "commands that take no time" {
 }
 
 test "a line that isn't clear does nothing" {
+  expect parse("run away") == :unclear(:no_escape)
   expect parse("ask") == :unclear(:no_question)
   expect parse("throw the tent") == :unclear(:no_scrap)
   expect parse(each("don't throw the bacon", "Don’t count")) == :unclear(:negative)

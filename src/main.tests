@@ -13,7 +13,7 @@ test "the night lasts ten actions, and other lines take no time" with scenarios 
     story = transcript("", "help\nxyzzy\n" + "count\n".repeat(12))
     expect story.count("--- 8 pm.") == 3
     expect story.count("You shade your face") == 10
-    expect story.count("It goes just as before") == 9
+    expect story.count("It goes just as before") == 8  // The first by a low fire is a new test.
     expect story.contains("--- Dawn ---") and not story.contains("fall asleep")
   })
 }

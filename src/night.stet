@@ -6,10 +6,12 @@ import ./hours { Hour }
 import ./storyteller { Storyteller }
 import ./trials { Action, Trial }
 
+const hours_of_fuel = 4
+
 pub type Night {
   pub readonly teller: Storyteller,
   pub readonly hour: Hour? = :eight,  // This is none once it's dawn.
-  fire: Fire = :high,
+  fuel: Size = hours_of_fuel,         // How many more hours the fire will stay high.
   rng: Rng,
 }
 
@@ -23,22 +25,35 @@ pub const opening: List<Text> = [
   "Eyes. They have been there for some time.",
 ]
 
+fn Night.fire(self) -> Fire {
+  if @fuel > 0 { :high } else { :low }
+}
+
 pub fn Night.prompt(self, hour: Hour) -> Text {
-  "--- {hour.label}. The fire is {@fire.name}. What do you do? ---"
+  "--- {hour.label}. The fire is {@fire().name}. What do you do? ---"
 }
 
 // Spends the hour on an action.
 pub fn Night.act(edit self, action: Action) -> List<Text> {
   hour = @hour else panic("nobody acts after dawn")
-  trial = Trial { action, fire: @fire }
+  trial = Trial { action, fire: @fire() }
   is_repeat = @teller.clues.any(clue => clue.trial == trial)
   had = @teller.suspects.size
   sign = @teller.tell(trial, hour, edit @rng)
   @hour = hour.next()
+  @fuel = fuel_after(action, @fuel)
   [
     "{action.narration()} {if is_repeat { "It goes just as before. " } else { "" }}{sign.text()}",
     tally(had, @teller.suspects.size),
   ]
+}
+
+fn fuel_after(action: Action, fuel: Size) -> Size {
+  match action {
+    :deed(:stoke) => hours_of_fuel
+    :deed(:bank) => 0
+    else => max(fuel - 1, 0)
+  }
 }
 
 fn tally(had: Int, left: Int) -> Text {
