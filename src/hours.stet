@@ -15,5 +15,8 @@ pub table Hour | label: Str | mood: Dread | reserve: Int {
   five         | "5 am"     | :calm       | 1
 }
 
+// Whether the hour ends with a noise. There's one for each mood, so none is heard twice.
+pub fn Hour.has_noise(self) -> Bool { self is :nine | :midnight | :four }
+
 // Returns none at dawn.
 pub fn Hour.next(self) -> Hour? { Hour.all.get(Int(self) + 1) }

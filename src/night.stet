@@ -3,6 +3,7 @@ import random { Rng }
 import ./dawn
 import ./fire { Fire }
 import ./hours { Hour }
+import ./noises { Noise }
 import ./storyteller { Storyteller }
 import ./trials { Action, Trial }
 
@@ -36,16 +37,27 @@ pub fn Night.prompt(self, hour: Hour) -> Text {
 // Spends the hour on an action.
 pub fn Night.act(edit self, action: Action) -> List<Text> {
   hour = @hour else panic("nobody acts after dawn")
+  had = @teller.suspects.size
+  var story: List<Text> = [@narrate(action, hour)]
+  story.push(tally(had, @teller.suspects.size))
+  @fuel = fuel_after(action, @fuel)
+
+  if hour.has_noise() {
+    noise = @rng.choice(Noise.all.filter(noise => noise.dread == hour.mood))
+      else panic("each mood has a noise")
+    story.push(@narrate(:overhear(noise), hour))
+  }
+
+  @hour = hour.next()
+  story
+}
+
+// All that's said of the creature before dawn goes through here, and so becomes a clue.
+fn Night.narrate(edit self, action: Action, hour: Hour) -> Text {
   trial = Trial { action, fire: @fire() }
   is_repeat = @teller.clues.any(clue => clue.trial == trial)
-  had = @teller.suspects.size
   sign = @teller.tell(trial, hour, edit @rng)
-  @hour = hour.next()
-  @fuel = fuel_after(action, @fuel)
-  [
-    "{action.narration()} {if is_repeat { "It goes just as before. " } else { "" }}{sign.text()}",
-    tally(had, @teller.suspects.size),
-  ]
+  "{action.narration()} {if is_repeat { "It goes just as before. " } else { "" }}{sign.text()}"
 }
 
 fn fuel_after(action: Action, fuel: Size) -> Size {

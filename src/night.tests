@@ -23,3 +23,10 @@ test "a test gives the same result once the fire is back as it was" (seed: u64) 
   again = camp.act(:deed(:look))[0]
   expect again != first and again.replace("It goes just as before. ", "") == first
 }
+
+test "three noises come unasked, and they go from eerie to dire to calm" (seed: u64) {
+  var camp = Night.new(seed)
+  for _ in Hour.all { _ = camp.act(listen) }
+  heard = camp.teller.clues.filter(clue => clue.trial.action is :overhear(_))
+  expect heard.map(clue => clue.sign.dread()) == [:eerie, :dire, :calm]
+}

@@ -2,11 +2,13 @@
 import ./creature { Creature }
 import ./deeds { Deed }
 import ./fire { Fire }
+import ./noises { Noise }
 import ./questions { Question }
 import ./scraps { Scrap }
 import ./signs { Reaction }
 
-pub type Action = count_eyes | throw(Scrap) | ask(Question) | deed(Deed)
+// The campers choose all of these but `overhear`.
+pub type Action = count_eyes | throw(Scrap) | ask(Question) | deed(Deed) | overhear(Noise)
 
 // An action, and the conditions that it was tried under. The spec calls this a test.
 pub data Trial { action: Action, fire: Fire }
@@ -20,6 +22,7 @@ pub fn react(beast: Creature, trial: Trial) -> Reaction {
     :throw(scrap) => scraps.react(beast, scrap, trial.fire)
     :ask(question) => questions.react(beast, question, trial.fire)
     :deed(deed) => deeds.react(beast, deed, trial.fire)
+    :overhear(noise) => noises.react(beast, noise)
   }
 }
 
@@ -32,6 +35,7 @@ pub fn Action.narration(self) -> Text {
       "\"{Question.whether(guess).wording()}\" you shout. \"Knock once for yes, twice for no!\""
     :ask(question) => "\"{question.wording()}\" you shout."
     :deed(deed) => deed.narration
+    :overhear(_) => "Time passes."
   }
 }
 
@@ -42,5 +46,6 @@ pub fn Action.recap(self) -> Text {
     :throw(scrap) => "You threw {scrap.noun}."
     :ask(question) => "You shouted, \"{question.wording()}\""
     :deed(deed) => deed.recap
+    :overhear(_) => "Time passed."
   }
 }

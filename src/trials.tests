@@ -9,6 +9,7 @@ pub fn all_questions() -> List<Question> {
   guesses.map(guess => Question.whether(guess)) + Topic.all.map(topic => Question.open(topic))
 }
 
+// All that the campers can choose to do.
 pub fn all_actions() -> List<Action> {
   var actions: List<Action> = [:count_eyes]
   actions.extend(Scrap.all.map(scrap => Action.throw(scrap)))
@@ -18,12 +19,14 @@ pub fn all_actions() -> List<Action> {
 }
 
 pub fn all_trials() -> List<Trial> {
-  all_actions().flat_map(action => Fire.all.map(fire => Trial { action, fire }))
+  actions = all_actions() + Noise.all.map(noise => Action.overhear(noise))
+  actions.flat_map(action => Fire.all.map(fire => Trial { action, fire }))
 }
 
-test "every trial tells some creatures from others" {
+test "whatever the campers try tells some creatures from others, and a noise tells none" {
   for trial in all_trials() {
-    expect Set.of(creature.all().map(beast => react(beast, trial).sign.text())).size >= 2
+    results = Set.of(creature.all().map(beast => react(beast, trial).sign.text()))
+    expect (results.size == 1) == (trial.action is :overhear(_))
   }
 }
 
