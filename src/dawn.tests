@@ -27,7 +27,7 @@ test "a clue is recalled, and then explained" {
 
 test "dawn describes the creature that was counted" (seed: u32) {
   var teller = Storyteller.new(), rng = random.new(seed)
-  :eyes(count) = teller.tell(Trial { action: :count_eyes, fire: :high }, :eight, edit rng)
+  :eyes(count) = teller.tell(Trial { action: :count_eyes, fire: :high }, :ten, edit rng)
     else panic("a count gives a number")
   word = match count {
     2 => "two"

@@ -8,12 +8,12 @@ fn transcript(arguments: Str, input: Str) -> Text {
   outcome.stdout
 }
 
-test "the night lasts ten actions, and other lines take no time" with scenarios {
+test "the night lasts eight actions, and other lines take no time" with scenarios {
   with_game(() => {
     story = transcript("", "help\nxyzzy\n" + "count\n".repeat(12))
-    expect story.count("--- 8 pm.") == 3
-    expect story.count("You shade your face") == 10
-    expect story.count("It goes just as before") == 8  // The first by a low fire is a new test.
+    expect story.count("--- 10 pm.") == 3
+    expect story.count("You shade your face") == 8
+    expect story.count("It goes just as before") == 6  // The first by a low fire is a new test.
     expect story.contains("--- Dawn ---") and not story.contains("fall asleep")
   })
 }
@@ -43,9 +43,9 @@ test "a seed repeats its story" with scenarios {
 test "each line is answered before the next is typed" with scenarios {
   with_game(() => {
     game = start_command("")
-    expect becomes_true(1s, () => game.stdout().contains("--- 8 pm."))
+    expect becomes_true(1s, () => game.stdout().contains("--- 10 pm."))
     game.type_text("throw a sock\n")
-    expect becomes_true(1s, () => game.stdout().contains("--- 9 pm."))
+    expect becomes_true(1s, () => game.stdout().contains("--- 11 pm."))
     game.close_input()
     expect game.wait_for_exit(1s) == 0
   })

@@ -7,12 +7,12 @@ import ./noises { Noise }
 import ./storyteller { Storyteller }
 import ./trials { Action, Trial }
 
-const hours_of_fuel = 4
+const hours_of_fuel = 3
 
 pub type Night {
   pub readonly teller: Storyteller,
-  pub readonly hour: Hour? = :eight,  // This is none once it's dawn.
-  fuel: Size = hours_of_fuel,         // How many more hours the fire will stay high.
+  pub readonly hour: Hour? = :ten,  // This is none once it's dawn.
+  fuel: Size = hours_of_fuel,       // How many more hours the fire will stay high.
   rng: Rng,
 }
 
@@ -57,7 +57,12 @@ fn Night.narrate(edit self, action: Action, hour: Hour) -> Text {
   trial = Trial { action, fire: @fire() }
   is_repeat = @teller.clues.any(clue => clue.trial == trial)
   sign = @teller.tell(trial, hour, edit @rng)
-  "{action.narration()} {if is_repeat { "It goes just as before. " } else { "" }}{sign.text()}"
+
+  var told = action.narration()
+  if is_repeat { told += " It goes just as before." }
+  told += " {sign.text()}"
+  if sign.dread() != :calm and hours.comfort(hour) is some(comfort) { told += " {comfort}" }
+  told
 }
 
 fn fuel_after(action: Action, fuel: Size) -> Size {

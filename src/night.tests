@@ -1,4 +1,6 @@
 import ./deeds { Deed }
+import ./signs { Dread }
+import ./trials { all_actions }
 
 const listen = Action.deed(:listen)
 
@@ -10,10 +12,10 @@ fn fires(actions: [Action]) -> List<Fire> {
   })
 }
 
-test "the fire burns low after four hours, unless it's tended" {
-  expect fires([listen; 5]) == [:high, :high, :high, :low, :low]
-  expect fires([:deed(:bank), :deed(:stoke), listen, listen, listen, listen])
-    == [:low, :high, :high, :high, :high, :low]
+test "the fire burns low after three hours, unless it's tended" {
+  expect fires([listen; 4]) == [:high, :high, :low, :low]
+  expect fires([:deed(:bank), :deed(:stoke), listen, listen, listen])
+    == [:low, :high, :high, :high, :low]
 }
 
 test "a test gives the same result once the fire is back as it was" (seed: u64) {
@@ -29,4 +31,43 @@ test "three noises come unasked, and they go from eerie to dire to calm" (seed: 
   for _ in Hour.all { _ = camp.act(listen) }
   heard = camp.teller.clues.filter(clue => clue.trial.action is :overhear(_))
   expect heard.map(clue => clue.sign.dread()) == [:eerie, :dire, :calm]
+}
+
+// Each of these nights tries eight different things, at random.
+fn sample_nights() -> List<Night> {
+  List.filled_by(200, seed => {
+    var camp = Night.new(u64(seed)), rng = random.stream(1, seed)
+    for action in rng.sample(all_actions(), Hour.all.size) { _ = camp.act(action) }
+    camp
+  })
+}
+
+fn percent(nights: [Night], hour: Hour, dread: Dread) -> Int {
+  felt = nights.count(camp => {
+    camp.teller.clues.first_where(clue => clue.hour == hour)?.sign.dread() == dread
+  })
+
+  felt * 100 / nights.size
+}
+
+test "dread builds toward midnight and eases before dawn, and the creature stays undecided" {
+  set_time_limit(120s)
+  nights = sample_nights()
+  expect percent(nights, :midnight, :dire) > percent(nights, :ten, :dire)
+  for hour in [Hour.midnight, :one, :two] {
+    expect percent(nights, hour, :dire) > 2 * percent(nights, hour, :calm)
+  }
+
+  for hour in [Hour.three, :four, :five] {
+    expect percent(nights, hour, :calm) > percent(nights, hour, :dire)
+  }
+
+  expect nights.count(camp => camp.teller.suspects.size > 1) > nights.size * 3 / 4
+}
+
+test "a fright that has to be repeated late in the night comes with comfort" {
+  var camp = Night.new(1)
+  told = Hour.all.map(_ => camp.act(:count_eyes)[0])
+  expect told[4].ends_with(camp.teller.clues[0].sign.text())
+  expect told[7].ends_with("Now you almost smile.")
 }

@@ -88,6 +88,6 @@ fn best_for_story(candidates: [Creature], trial: Trial, hour: Hour, edit rng: Rn
 
 // How badly an outcome would suit the story, if it left this many harmless creatures. Keeping the
 // reserve comes before the mood, since a creature that's decided early leaves no choice of mood.
-fn misfit(hour: Hour, dread: Dread, left: Int) -> (Bool, Int) {
-  (left < hour.reserve, (Int(dread) - Int(hour.mood)).abs())
+fn misfit(hour: Hour, dread: Dread, left: Int) -> (Int, Int) {
+  (max(hour.reserve - left, 0), (Int(dread) - Int(hour.mood)).abs())
 }

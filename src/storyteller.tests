@@ -9,9 +9,10 @@ test "it gives the hour's mood, when it can" (seed: u32) {
 }
 
 test "it gives up the mood to keep enough creatures in reserve" {
-  expect misfit(:midnight, :calm, 14) < misfit(:midnight, :dire, 13)
-  expect misfit(:midnight, :dire, 14) < misfit(:midnight, :eerie, 500)
-  expect misfit(:midnight, :eerie, 14) < misfit(:midnight, :calm, 500)
+  expect misfit(:midnight, :calm, 50) < misfit(:midnight, :dire, 49)
+  expect misfit(:midnight, :calm, 49) < misfit(:midnight, :dire, 48)
+  expect misfit(:midnight, :dire, 50) < misfit(:midnight, :eerie, 500)
+  expect misfit(:midnight, :eerie, 50) < misfit(:midnight, :calm, 500)
 }
 
 test "a repeated test has the same result, though the mood has changed" (seed: u32) {
