@@ -1,8 +1,8 @@
 // The end of the story: the creature is revealed, and the night is gone through clue by clue.
 import random { Rng }
-import ./creature { Creature }
+import ./creature { Appetite, Creature, Fear }
 import ./storyteller { Clue, Storyteller }
-import ./trials
+import ./trials { Action }
 
 // Returns the paragraphs of the ending.
 pub fn tell(teller: Storyteller, edit rng: Rng) -> List<Text> {
@@ -17,6 +17,7 @@ pub fn tell(teller: Storyteller, edit rng: Rng) -> List<Text> {
   if not teller.clues.is_empty() { story.push("And all at once, the night makes sense.") }
   for clue in teller.clues { story.push(explanation(beast, clue)) }
 
+  story.push(farewell(beast, teller.clues.map(clue => clue.trial.action)))
   story
 }
 
@@ -25,6 +26,39 @@ fn explanation(beast: Creature, clue: Clue) -> Text {
   proved require trials.react(beast, clue.trial).sign == clue.sign
 
   "{clue.recap()}\n    {trials.react(beast, clue.trial).reason}"
+}
+
+// How it parts from the campers depends on what they did to it, though they didn't know it then.
+fn farewell(beast: Creature, actions: [Action]) -> Text {
+  was_fed = actions.any(action => feeds(action, beast.appetite))
+  was_scared = actions.any(action => scares(action, beast.fear))
+  match (was_fed, was_scared) {
+    (true, false) => "You gave it just what it likes best. It follows you all the way back to the "
+      + "road, and is very hard to explain to the bus driver."
+    (true, true) => "You gave it the fright of its life, and also dinner. It weighs these up, "
+      + "and leaves a rather good fir cone on your pillow before it goes."
+    (false, true) => "It backs away into the trees, without taking an eye off you. Tonight it "
+      + "will tell the others about the things that it saw beside the fire, and none of them will sleep."
+    (false, false) => "It gives the camp one last look, in case of {beast.appetite.food}. Then "
+      + "it nods to you, as one does to a neighbor, and goes home to bed."
+  }
+}
+
+table feeds(action: Action, appetite: Appetite) -> Bool {
+  :throw(:bacon)       | :meat   => true
+  :throw(:marshmallow) | :sweets => true
+  :throw(:sock)        | :wool   => true
+  :throw(:spoon)       | :tin    => true
+  :throw(:ember)       | :embers => true
+  _                    | _       => false
+}
+
+table scares(action: Action, fear: Fear) -> Bool {
+  :throw(:ember) or :deed(:stoke) | :fire                                  => true
+  :throw(:stone) or :throw(:spoon) or :deed(:din) or :deed(:sing) | :noise => true
+  :deed(:bank)                    | :dark                                  => true
+  :deed(:hide)                    | :solitude                              => true
+  _                               | _                                      => false
 }
 
 fn picture(beast: Creature) -> Text {

@@ -37,3 +37,11 @@ test "dawn describes the creature that was counted" (seed: u32) {
 
   expect tell(teller, edit rng).join("\n").contains("it has {word} eyes")
 }
+
+test "the farewell depends on whether it was fed, and whether it was scared" {
+  beast = Creature { bulk: :huge, appetite: :tin, gait: :hops, fear: :dark, eyes: :two }
+  expect farewell(beast, [:throw(:spoon), :deed(:din)]).contains("bus driver")
+  expect farewell(beast, [:throw(:spoon), :deed(:bank)]).contains("fir cone")
+  expect farewell(beast, [:throw(:bacon), :deed(:bank)]).contains("backs away")
+  expect farewell(beast, []).contains("in case of spoons")
+}
