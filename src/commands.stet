@@ -6,7 +6,7 @@ import ./sentence { Sentence }
 import ./trials { Action }
 
 // Only `act` takes an hour.
-pub type Command = act(Action) | help | sleep | quit | unclear(Puzzle)
+pub type Command = act(Action) | think | help | sleep | quit | unclear(Puzzle)
 
 // Why a line can't be acted on.
 pub table Puzzle | reply: Str {
@@ -24,7 +24,8 @@ pub const help = """
               Do you eat socks? Are you afraid of the dark? ...
     study it  count its eyes, look, listen, shine the flashlight, go closer
     or        sing, bang the pans, hide, stoke the fire, bank the fire
-  These take no time: help, sleep (skip to dawn), quit (never find out).
+  These take no time: think (go over the clues), help, sleep (skip to dawn),
+  and quit (never find out).
   """
 
 // What a sentence can set out to do.
@@ -68,6 +69,7 @@ table scrap_phrases(scrap: Scrap) -> Text {
 pub fn parse(line: Str) -> Command {
   sentence = Sentence(line)
   if wants_help(sentence) { return :help }
+  if sentence.is_just("think, clues, recap, remember") { return :think }
   if sentence.is_just("quit, q, exit") { return :quit }
   if sentence.is_just("sleep, go to sleep, go to bed, dawn, wait for dawn, wait until dawn") {
     return :sleep

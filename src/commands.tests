@@ -47,6 +47,7 @@ test "questions are asked, in the campers' own words" {
 test "commands that take no time" {
   expect parse(each("help", "?", "", "  ", "What can we throw?")) == :help
   expect parse("Go to sleep.") == :sleep
+  expect parse(each("think", "clues")) == :think
   expect parse("QUIT") == :quit
 }
 

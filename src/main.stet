@@ -1,25 +1,28 @@
 import cli
 import io
+import printf
 import ./commands
 import ./night { Night }
 import ./page
 
 // A campfire story. Type what you do about the eyes in the dark, and at dawn, meet their owner.
 data Options {
-  seed: u64?,  // tell the same story whenever the same things are typed
+  names: List<Text>,  // friends who take turns
+  seed: u64?,         // tell the same story whenever the same things are typed
 }
 
-Options is cli.Cli { seed as "--seed N" }
+Options is cli.Cli { names as "NAME", seed as "--seed N" }
 
-fn play(seed: u64) {
+fn play(seed: u64, names: [Text]) {
   var camp = Night.new(seed), input = io.stdin()
   page.print(night.opening)
   page.print([commands.help])
   while camp.hour is some(hour) {
-    page.print([camp.prompt(hour)])
+    page.print([camp.prompt(hour, names)])
     line = input.read_line() else break
     match commands.parse(line.utf8_lossy()) {
       :act(action) => page.print(camp.act(action))
+      :think => page.print(camp.think())
       :help => page.print([commands.help])
       :unclear(puzzle) => page.print([puzzle.reply])
       :sleep => break
@@ -39,7 +42,10 @@ fn play(seed: u64) {
 
 fn main() -> u8 {
   options = cli.read<Options>("eyes") catch e { return cli.report(e) }
-  play(options.seed else Random.bytes(8).load_le64(0)) catch e { return io.report(1, "eyes: {e}") }
+  seed = options.seed else Random.bytes(8).load_le64(0)
+  play(seed, options.names.map(name => printf.replace_control_chars(name))) catch e {
+    return io.report(1, "eyes: {e}")
+  }
 
   0
 }

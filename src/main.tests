@@ -50,3 +50,16 @@ test "each line is answered before the next is typed" with scenarios {
     expect game.wait_for_exit(1s) == 0
   })
 }
+
+test "friends take turns, and thinking doesn't use one up" with scenarios {
+  with_game(() => {
+    prompts =
+      transcript("Ann Bo", "count\nthink\ncount\n").lines().filter(line => line.contains("what do"))
+    expect prompts == [
+      "--- 10 pm. The fire is high. Ann, what do you do? ---",
+      "--- 11 pm. The fire is high. Bo, what do you do? ---",
+      "--- 11 pm. The fire is high. Bo, what do you do? ---",
+      "--- Midnight. The fire is high. Ann, what do you do? ---",
+    ]
+  })
+}

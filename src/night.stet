@@ -1,5 +1,6 @@
 // One night at the fire, from dusk to dawn. What it has to say is returned as paragraphs.
 import random { Rng }
+import ./creature { Creature }
 import ./dawn
 import ./fire { Fire }
 import ./hours { Hour }
@@ -30,8 +31,10 @@ fn Night.fire(self) -> Fire {
   if @fuel > 0 { :high } else { :low }
 }
 
-pub fn Night.prompt(self, hour: Hour) -> Text {
-  "--- {hour.label}. The fire is {@fire().name}. What do you do? ---"
+// Friends take an hour each, in turn.
+pub fn Night.prompt(self, hour: Hour, names: [Text]) -> Text {
+  who = if names.is_empty() { "What" } else { "{names[Int(hour) % names.size]}, what" }
+  "--- {hour.label}. The fire is {@fire().name}. {who} do you do? ---"
 }
 
 // Spends the hour on an action.
@@ -81,6 +84,25 @@ fn tally(had: Int, left: Int) -> Text {
   } else {
     "(That rules out {had - left}. It could still be any of {left} creatures.)"
   }
+}
+
+// Goes over the clues, and what they leave open.
+pub fn Night.think(self) -> List<Text> {
+  suspects = @teller.suspects
+  possibilities = [
+    "For all that you know so far:",
+    "  It's the size of {alternatives(suspects, beast => beast.bulk.likeness)}.",
+    "  It has {alternatives(suspects, beast => beast.eyes.name)} eyes.",
+    "  It {alternatives(suspects, beast => beast.gait.name)}.",
+    "  It eats {alternatives(suspects, beast => beast.appetite.food)}.",
+    "  It fears {alternatives(suspects, beast => beast.fear.cause)}.",
+  ]
+
+  @teller.clues.map(clue => clue.recap()) + [possibilities.join("\n")]
+}
+
+fn alternatives(suspects: [Creature], part: fn(Creature) -> Text) -> Text {
+  Set.of(suspects.map(part)).keys().join(" or ")
 }
 
 pub fn Night.end(edit self) -> List<Text> {

@@ -71,3 +71,12 @@ test "a fright that has to be repeated late in the night comes with comfort" {
   expect told[4].ends_with(camp.teller.clues[0].sign.text())
   expect told[7].ends_with("Now you almost smile.")
 }
+
+test "thinking goes over the clues, and leaves out what they have ruled out" {
+  var camp = Night.new(1)
+  expect camp.think()[0].contains("It has two or three or seven eyes.")
+  _ = camp.act(:count_eyes)
+  [count, _noise, possibilities] = camp.think() else panic("there are two clues")
+  expect count.starts_with("10 pm. You counted its eyes.")
+  expect possibilities.contains("It has {camp.teller.suspects[0].eyes.name} eyes.")
+}
