@@ -12,7 +12,7 @@ pub table food_phrases(appetite: Appetite) -> Text {
 }
 
 table gait_phrases(gait: Gait) -> Text {
-  :prowls   => "prowl, prowling, walk, stalk, paw"
+  :prowls   => "prowl, prowling, walk, stalk, paw, leg"
   :hops     => "hop, hopping, jump, leap, bounce"
   :slithers => "slither, slithering, crawl, slide"
   :climbs   => "climb, climbing, in a tree, in the tree, up a tree"
@@ -52,6 +52,7 @@ pub fn question_in(sentence: Sentence) -> Question {
   if fear is some(named) and sentence.has("like, mind") { return :whether(:fears(named)) }
   if sentence.has("want, why, need, doing") { return :open(:purpose) }
   if sentence.has("who, whos, name, what are you, what is it, what it is, anyone, anybody")
+      or sentence.has("what is that, whats that, whats there, are you a, are you an")
       or sentence.has(greetings) {
     return :open(:name)
   }

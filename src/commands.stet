@@ -29,26 +29,29 @@ pub const help = """
   """
 
 // What a sentence can set out to do.
-type Verb = deed(Deed) | throw | count | ask | shout | flee
+type Verb = deed(Deed) | throw | count | ask | shout | flee | sleep
 
 // The verb that's named earliest counts. Deeds win a tie, so that "feed the fire" isn't a throw.
 const verbs: List<Verb> =
-  Deed.all.map(deed => Verb.deed(deed)) + [:throw, :count, :ask, :shout, :flee]
+  Deed.all.map(deed => Verb.deed(deed)) + [:throw, :count, :ask, :shout, :flee, :sleep]
 
 table verb_phrases(verb: Verb) -> Text {
-  :throw           => "throw, toss, fling, lob, chuck, hurl, flick, feed, give, offer"
+  :throw           => "throw, toss, fling, lob, chuck, hurl, flick, feed, give, offer, hold out"
   :count           => "count"
-  :ask             => "{question_openers}, {asking.greetings}, say, talk, speak, whisper"
-  :shout           => "shout, yell, call, holler, tell"
+  :ask             => "{question_openers}, {asking.greetings}, say, talk, speak, whisper, call, tell"
+  :shout           => "shout, yell, holler"
   :flee            => "run, flee, leave, escape, go home"
+  :sleep           => "sleep, go to bed"
   :deed(:look)     => "look, peer, stare, watch, examine, inspect, squint"
-  :deed(:listen)   => "listen, wait, do nothing, keep still, stay still, sit, freeze, be quiet"
+  :deed(:listen)   => "listen, wait, do nothing, keep still, stay still, dont move, sit, freeze, be quiet"
   :deed(:sing)     => "sing, hum, whistle, song, lullaby, guitar"
-  :deed(:din)      => "bang, clap, scream, roar, make noise, make a noise, make some noise, din, scare, boo, shoo, go away"
+  :deed(:din)      => "bang, clap, scream, roar, din, scare, boo, shoo, go away, "
+    + "make noise, make a noise, make some noise"
   :deed(:hide)     => "hide, into the tent, in the tent, run into the tent"
   :deed(:approach) => "approach, closer, walk, toward, go to it, reach, touch, pet, pat, hug"
-  :deed(:shine)    => "shine, flashlight, torch, lantern"
-  :deed(:stoke)    => "stoke, feed the fire, feed fire, build, poke the fire, wood, firewood, log, relight"
+  :deed(:shine)    => "shine, flashlight, torch, lantern, turn on the light"
+  :deed(:stoke)    => "stoke, feed the fire, feed fire, build, poke the fire, relight, "
+    + "add wood, more wood, wood on, firewood, log"
   :deed(:bank)     => "bank, douse, smother, dim, extinguish, put out, fire out, fire down, fire die"
 }
 
@@ -67,13 +70,11 @@ table scrap_phrases(scrap: Scrap) -> Text {
 }
 
 pub fn parse(line: Str) -> Command {
-  sentence = Sentence(line)
+  sentence = Sentence(without_interjection(line))
   if wants_help(sentence) { return :help }
   if sentence.is_just("think, clues, recap, remember") { return :think }
   if sentence.is_just("quit, q, exit") { return :quit }
-  if sentence.is_just("sleep, go to sleep, go to bed, dawn, wait for dawn, wait until dawn") {
-    return :sleep
-  }
+  if sentence.is_just("dawn, wait for dawn, wait until dawn") { return :sleep }
 
   scrap = sentence.first_named(Scrap.all, scrap_phrases)
   verb = sentence.first_named(verbs, verb_phrases) else {
@@ -88,20 +89,33 @@ pub fn parse(line: Str) -> Command {
   if is_negated(sentence, verb) { return :unclear(:negative) }
   match verb {
     :deed(deed) => :act(:deed(deed))
-    :throw if sentence.has("on the fire, onto the fire") and scrap is none => :act(:deed(:stoke))
+    :throw if scrap is none and sentence.has("on the fire, onto the fire") => {
+      :act(:deed(if sentence.has("water, sand, dirt, earth") { :bank } else { :stoke }))
+    }
     :throw => if scrap is some(named) { :act(:throw(named)) } else { :unclear(:no_scrap) }
     :count => :act(:count_eyes)
     :ask => ask(sentence)
     :shout if is_question(line, sentence) => ask(sentence)
     :shout => :act(:deed(:din))
     :flee => :unclear(:no_escape)
+    :sleep => :sleep
+  }
+}
+
+// "Wait, throw the bacon" doesn't mean to wait.
+fn without_interjection(line: Str) -> Str {
+  (first, some(rest)) = line.cut(',') else return line
+  if Sentence(first).is_just("wait, look, listen, hey") and not rest.is_blank() {
+    rest
+  } else {
+    line
   }
 }
 
 // A question about what the campers can do is meant for the storyteller, and not for the creature.
 fn wants_help(sentence: Sentence) -> Bool {
   sentence.is_empty()
-    or sentence.is_just("help, h, commands, hint, what now")
+    or sentence.is_just("help, h, help me, commands, hint, inventory, what now")
     or (sentence.find("what, how") == 0
       and sentence.has("can i, can we, should i, should we, do i, do we"))
 }
@@ -111,7 +125,7 @@ fn is_question(line: Str, sentence: Sentence) -> Bool {
 }
 
 fn ask(sentence: Sentence) -> Command {
-  if sentence.has("how many eye") { return :act(:count_eyes) }
+  if sentence.has("eye") { return :act(:count_eyes) }
   if sentence.is_just("ask, ask it, ask a question, ask it a question, shout a question") {
     return :unclear(:no_question)
   }

@@ -29,9 +29,7 @@ test "eyes are counted" {
 }
 
 test "every question is understood as it's narrated" {
-  for question in all_questions().filter(question => question != :open(:other)) {
-    expect parse(question.wording()) == :act(:ask(question))
-  }
+  for question in all_questions() { expect parse(question.wording()) == :act(:ask(question)) }
 }
 
 test "questions are asked, in the campers' own words" {
@@ -57,6 +55,19 @@ test "a line that isn't clear does nothing" {
   expect parse("throw the tent") == :unclear(:no_scrap)
   expect parse(each("don't throw the bacon", "Don’t count")) == :unclear(:negative)
   expect parse(each("xyzzy", "eat the bacon", "overthrow hamlet", "quit it")) == :unclear(:unknown)
+}
+
+test "a stray word doesn't spend the hour on the wrong thing" {
+  expect parse("throw water on the fire") == :act(:deed(:bank))
+  expect parse("go into the woods") == :unclear(:unknown)
+  expect parse(each("wait, throw the bacon", "Look, just throw the bacon")) == :act(:throw(:bacon))
+  expect parse(each("tell it a joke", "call out")) == :act(:ask(:open(:other)))
+  expect parse(each("what is that?", "are you a bear")) == :act(:ask(:open(:name)))
+  expect parse("do you have three eyes?") == :act(:count_eyes)
+  expect parse("don't move") == :act(:deed(:listen))
+  expect parse("let's sleep") == :sleep
+  expect parse("don't go to sleep") == :unclear(:negative)
+  expect parse("where do you sleep?") == :act(:ask(:open(:other)))
 }
 
 test "any line can be parsed" (line: Text) { _ = parse(line) }

@@ -25,7 +25,7 @@ pub table Topic | wording: Str {
   hunger        | "Are you hungry?"
   fright        | "What are you afraid of?"
   company       | "Are you alone?"
-  other         | "Answer me!"
+  other         | "Did you hear me?"
 }
 
 // The question as it's narrated, so that an answer never depends on how it was typed.

@@ -3,7 +3,7 @@ import ./creature { Creature }
 import ./deeds { Deed }
 import ./fire { Fire }
 import ./noises { Noise }
-import ./questions { Question }
+import ./questions { Question, Topic }
 import ./scraps { Scrap }
 import ./signs { Reaction }
 
@@ -33,6 +33,7 @@ pub fn Action.narration(self) -> Text {
     :throw(scrap) => scrap.narration
     :ask(:whether(guess)) =>
       "\"{Question.whether(guess).wording()}\" you shout. \"Knock once for yes, twice for no!\""
+    :ask(:open(:other)) => "You call that out into the trees. \"{Topic.other.wording}\" you add."
     :ask(question) => "\"{question.wording()}\" you shout."
     :deed(deed) => deed.narration
     :overhear(_) => "Time passes."
