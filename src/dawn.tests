@@ -21,7 +21,8 @@ test "a clue is recalled, and then explained" {
   beast = Creature { bulk: :huge, appetite: :tin, gait: :hops, fear: :dark, eyes: :two }
   trial = Trial { action: :throw(:bacon), fire: :high }
   expect explanation(beast, Clue { hour: :ten, trial, sign: trials.react(beast, trial).sign })
-    == "10 pm. You threw the bacon. There is a wet snap, and then a long, slow crunching.\n"
+    == "10 pm, by a high fire. You threw the bacon. "
+      + "There is a wet snap, and then a long, slow crunching.\n"
       + "    It backed away from the smell, and sat on a rotten log with all its weight."
 }
 

@@ -34,7 +34,7 @@ fn to_look(beast: Creature, fire: Fire) -> Reaction {
   smoke = eerie("All you can make out is a thread of mist, rising from below the eyes.")
   ear = calm("You make out the tip of an ear. It is, undeniably, fluffy.")
   if beast.bulk == :huge {
-    looming.because("That was all it. It is huge, and it was doing its best to slouch.")
+    looming.because("It really is that huge. And it was doing its best to slouch.")
   } else if beast.gait == :climbs {
     looming.because("Most of that was its tree.")
   } else if fire == :high and not beast.is_big() {

@@ -22,7 +22,7 @@ pub fn Hour.has_noise(self) -> Bool { self is :ten | :one | :four }
 pub table comfort(hour: Hour) -> Str? {
   :three => "Still, it has had all night to get you, and here you are."
   :four  => "But the stars are thinning, and you find that you're more curious than afraid."
-  :five  => "At midnight, that would have finished you. Now you almost smile."
+  :five  => "A few hours ago, that would have frozen your blood. Now you almost smile."
   else   => none
 }
 

@@ -77,6 +77,6 @@ test "thinking goes over the clues, and leaves out what they have ruled out" {
   expect camp.think()[0].contains("It has two or three or seven eyes.")
   _ = camp.act(:count_eyes)
   [count, _noise, possibilities] = camp.think() else panic("there are two clues")
-  expect count.starts_with("10 pm. You counted its eyes.")
+  expect count.starts_with("10 pm, by a high fire. You counted its eyes.")
   expect possibilities.contains("It has {camp.teller.suspects[0].eyes.name} eyes.")
 }

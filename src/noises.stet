@@ -35,7 +35,7 @@ fn reason(beast: Creature, noise: Noise) -> Text {
       :fire => "It fears fire, and it had just met a firefly."
       :noise =>
         "It fears loud noises. An acorn fell, so it screamed, which frightened it into silence."
-      :dark => "It fears the dark, and it had shut all {beast.eyes.name} eyes at once by mistake."
+      :dark => "It fears the dark, and it had made the mistake of looking behind it."
       :solitude => "It hates being alone, and for a moment a bush had got between it and you."
     }
     :digging => match beast.appetite {

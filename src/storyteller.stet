@@ -9,7 +9,9 @@ import ./trials { Trial }
 
 pub data Clue { hour: Hour, trial: Trial, sign: Sign }
 
-pub fn Clue.recap(self) -> Text { "{@hour.label}. {@trial.action.recap()} {@sign.text()}" }
+pub fn Clue.recap(self) -> Text {
+  "{@hour.label}, by a {@trial.fire.name} fire. {@trial.action.recap()} {@sign.text()}"
+}
 
 pub fn sign_of(beast: Creature, trial: Trial) -> Sign { trials.react(beast, trial).sign }
 

@@ -17,7 +17,7 @@ pub fn react(beast: Creature, trial: Trial) -> Reaction {
   match trial.action {
     :count_eyes => Reaction {
       sign: :eyes(beast.eyes.count),
-      reason: "You counted right. All {beast.eyes.name} are its own, and it is vain about them.",
+      reason: "You counted right. It has {beast.eyes.name}, and it is vain about them.",
     }
     :throw(scrap) => scraps.react(beast, scrap, trial.fire)
     :ask(question) => questions.react(beast, question, trial.fire)

@@ -4,7 +4,7 @@ set -e
 
 printf 'count\nthrow bacon\n' | "$PROGRAM" --seed 1 > story
 grep -q '^You shade your face' story
-grep -q '^11 pm. You threw the bacon' story
+grep -q '^11 pm, by a high fire. You threw the bacon' story
 test -z "$(awk 'length > 78' story)"
 
 # Neither bytes that aren't text nor a line of a megabyte can spoil the night.
@@ -13,4 +13,4 @@ test -z "$(awk 'length > 78' story)"
   yes 'la la la' | head -c 1000000 | tr '\n' ' '
   printf ' throw a sock\n'
 } | "$PROGRAM" > story
-grep -q '^10 pm. You threw a sock' story
+grep -q '^10 pm, by a high fire. You threw a sock' story
