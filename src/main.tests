@@ -1,4 +1,8 @@
 import server/scenarios { becomes_true, run_command, start_command }
+import ./creature
+import ./fire { Fire }
+import ./noises { Noise }
+import ./trials { Action, Trial, all_actions }
 
 fn with_game(scene: fn()) { scenarios.run(main, autostart: false, scene) }
 
@@ -61,5 +65,51 @@ test "friends take turns, and thinking doesn't use one up" with scenarios {
       "--- 11 pm. The fire is high. Bo, what do you do? ---",
       "--- Midnight. The fire is high. Ann, what do you do? ---",
     ]
+  })
+}
+
+fn line_for(action: Action) -> Text {
+  match action {
+    :count_eyes => "count"
+    :throw(scrap) => "throw {scrap.noun}"
+    :ask(question) => question.wording()
+    :deed(:shine) => "shine the flashlight"
+    :deed(:approach) => "go closer"
+    :deed(deed) => deed.name
+    :overhear(_) => panic("a noise can't be typed")
+  }
+}
+
+// This goes by the printed page alone, as a suspicious player would.
+test "the creature at dawn did all that was printed, and all of it is explained" (
+  seed: u32,
+  picks: [u8; 8],
+) with scenarios {
+  choices = all_actions()
+  actions = picks.map(pick => choices[Int(pick) % choices.size])
+  with_game(() => {
+    story = transcript("--seed {seed}", actions.map(line_for).join("\n"))
+    (dark, some(light)) =
+      story.words().list().join(" ").cut_text("--- Dawn ---") else panic("dawn didn't come")
+    [beast] = creature.all().filter(beast => light.contains(beast.description()))
+      else panic("dawn should describe one creature")
+
+    var explained = 0
+    for at, action in actions {
+      // The first piece is the opening, and then each hour has a prompt and what came of it.
+      pieces = dark.split_text("---").list()
+      (prompt, told) = (pieces[2 * at + 1], pieces[2 * at + 2])
+      fire: Fire = if prompt.contains("is high") { :high } else { :low }
+      overheard = Noise.all.filter(noise => told.contains(noise.text))
+      for event in [action] + overheard.map(noise => Action.overhear(noise)) {
+        reaction = trials.react(beast, Trial { action: event, fire })
+        expect told.contains(reaction.sign.text())
+        expect light.contains("{event.recap()} {reaction.sign.text()} {reaction.reason}")
+        explained += 1
+      }
+    }
+
+    expect explained == 11
+    expect light.count(", by a high fire.") + light.count(", by a low fire.") == explained
   })
 }
