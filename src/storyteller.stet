@@ -39,6 +39,7 @@ pub fn Storyteller.new() -> Storyteller {
 
 // Decides what comes of a trial, and holds the rest of the story to it.
 pub fn Storyteller.tell(edit self, trial: Trial, hour: Hour, edit rng: Rng) -> Sign {
+  claim never panics
   claim @clues == old @clues + [Clue { hour, trial, sign: result }]
 
   // It rules out every creature that would have done something else, and no other.
@@ -46,7 +47,8 @@ pub fn Storyteller.tell(edit self, trial: Trial, hour: Hour, edit rng: Rng) -> S
     @suspects.has(beast) == ((old @suspects).has(beast) and sign_of(beast, trial) == result)
   }
 
-  sign = sign_of(best_for_story(@harmless_suspects(), trial, hour, edit rng), trial)
+  outcomes = @harmless_suspects().map(beast => sign_of(beast, trial))
+  sign = best_for_story(outcomes, hour, edit rng)
   @suspects.retain(beast => sign_of(beast, trial) == sign)
   @clues.push(Clue { hour, trial, sign })
   sign
@@ -54,6 +56,7 @@ pub fn Storyteller.tell(edit self, trial: Trial, hour: Hour, edit rng: Rng) -> S
 
 // Settles on the creature that was out there all along.
 pub fn Storyteller.reveal(self, edit rng: Rng) -> Creature {
+  claim never panics
   claim fits(result, @clues) and result.is_harmless()
   claim every clue in @clues {
     if clue.sign is :eyes(counted) { counted == result.eyes.count }
@@ -73,23 +76,18 @@ fn Storyteller.harmless_suspects(self) -> List<Creature> {
   @suspects.filter(beast => beast.is_harmless())
 }
 
-// Returns a candidate whose reaction suits the hour best. Ties go by chance.
-fn best_for_story(candidates: [Creature], trial: Trial, hour: Hour, edit rng: Rng) -> Creature {
-  claim candidates.has(result)
+// Returns the outcome that suits the hour best, given one for each candidate. Ties go by chance.
+fn best_for_story(outcomes: [Sign], hour: Hour, edit rng: Rng) -> Sign {
+  claim outcomes.has(result)
 
-  var backers = Map<Sign, Int>()
-  for beast in candidates { backers.increment(sign_of(beast, trial)) }
-
-  var shuffled = copy candidates
-  rng.shuffle(edit shuffled)
-  shuffled.min_by(beast => {
-    sign = sign_of(beast, trial)
-    misfit(hour, sign.dread(), backers[sign])
-  }) else panic("a harmless creature always fits")
+  var choices = Set.of(outcomes).keys()
+  rng.shuffle(edit choices)
+  choices.min_by(sign => misfit(hour, sign.dread(), outcomes.count(other => other == sign)))
+    else panic("a harmless creature always fits")
 }
 
 // How badly an outcome would suit the story, if it left this many harmless creatures. Keeping the
 // reserve comes before the mood, since a creature that's decided early leaves no choice of mood.
-fn misfit(hour: Hour, dread: Dread, left: Int) -> (Int, Int) {
+fn misfit(hour: Hour, dread: Dread, left: Size) -> (Int, Int) {
   (max(hour.reserve - left, 0), (Int(dread) - Int(hour.mood)).abs())
 }
