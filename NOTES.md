@@ -15,3 +15,20 @@
 4. A scrap or a question rules out every creature that would have done something else, and no other.
 5. At dawn, every noise of the night is explained, by what that creature really did.
 6. Dread builds early, and relief stays possible: a harmless creature always still fits.
+
+## Other rules
+- A night is eight actions, of an hour each. A line that isn't understood takes no time.
+- The fire burns low three hours after it was last fed, or at once when it's banked. An action is
+  judged by the fire as the prompt showed it.
+- Harmless means that it doesn't eat meat, or is the size of a teapot. Dangerous creatures stay in
+  the count of suspects, and in `think`, for as long as they fit.
+- The storyteller aims for eerie outcomes until midnight, dire ones until 3 am, and then calm ones.
+  It gives up the mood sooner than leave itself too few creatures.
+- Three noises come unasked each night. They rule nothing out.
+- A count of the eyes is always exact.
+- The creature can't speak. It knocks a true yes or no to a question about its size, food, gait or
+  fear, and the question is narrated as it was understood. Any question about eyes is a count. All
+  remarks and questions that the storyteller has no topic for are one and the same test.
+- A line does one thing, which is the first that it names.
+- Scraps and firewood never run out.
+- The end of the input brings dawn, as `sleep` does. `quit` reveals nothing.
