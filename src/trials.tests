@@ -23,11 +23,21 @@ pub fn all_trials() -> List<Trial> {
   actions.flat_map(action => Fire.all.map(fire => Trial { action, fire }))
 }
 
+// The tests below go through this list, so a new kind of action mustn't be left off it.
+test "the list of trials is complete" (trial: Trial) { expect all_trials().has(trial) }
+
 test "whatever the campers try tells some creatures from others, and a noise tells none" {
   for trial in all_trials() {
     results = Set.of(creature.all().map(beast => react(beast, trial).sign.text()))
     expect (results.size == 1) == (trial.action is :overhear(_))
   }
+}
+
+// Otherwise a creature would be ruled out for a difference that the campers can't see.
+test "different outcomes of a trial read differently" {
+  trial = each(all_trials())
+  outcomes = Set.of(creature.all().map(beast => react(beast, trial).sign)).keys()
+  expect Set.of(outcomes.map(sign => sign.text())).size == outcomes.size
 }
 
 test "a count gives the creature's number of eyes" {
@@ -44,18 +54,38 @@ test "a count gives the creature's number of eyes" {
   }
 }
 
+// Each yes-or-no question as it's printed, and the words at dawn that would make the answer yes.
+const confirmations: List<(Text, Text)> = [
+  ("Are you bigger than I am?", "size of a pony,size of a haystack"),
+  ("Are you smaller than I am?", "size of a teapot,size of a sheepdog"),
+  ("Do you eat meat?", "nothing but meat"),
+  ("Do you eat sweets?", "nothing but sweets"),
+  ("Do you eat socks?", "nothing but socks"),
+  ("Do you eat spoons?", "nothing but spoons"),
+  ("Do you eat embers?", "nothing but embers"),
+  ("Do you prowl?", "It prowls"),
+  ("Do you hop?", "It hops"),
+  ("Do you slither?", "It slithers"),
+  ("Do you climb?", "It climbs"),
+  ("Are you afraid of fire?", "afraid of fire"),
+  ("Are you afraid of loud noises?", "afraid of loud noises"),
+  ("Are you afraid of the dark?", "afraid of the dark"),
+  ("Are you afraid of being alone?", "afraid of being alone"),
+]
+
 test "the knocks agree with the description that's given at dawn" {
-  (guess, words) = each(
-    (Guess.is_big, "a pony,a haystack"),
-    (Guess.is_small, "a teapot,a sheepdog"),
-    (Guess.eats(:tin), "but spoons"),
-    (Guess.moves(:hops), "It hops"),
-    (Guess.fears(:dark), "afraid of the dark"),
-  )
+  trial = each(all_trials().filter(trial => trial.action is :ask(:whether(_))))
+  [(question, words)] = confirmations.filter(
+    ((asked, _)) => trial.action.narration().contains(asked)
+  ) else panic("each yes-or-no question needs a confirmation")
+  expect trial.action.recap().contains(question)
   for beast in creature.all() {
-    told = react(beast, Trial { action: :ask(:whether(guess)), fire: :high }).sign.text()
-    is_true = words.split(',').any(word => beast.description().contains(word))
-    expect told.ends_with(if is_true { "Yes." } else { "No." })
+    told = react(beast, trial).sign.text()
+    if words.split(',').any(word => beast.description().contains(word)) {
+      expect told.starts_with("One") and told.ends_with("Yes.")
+    } else {
+      expect told.lower_ascii().contains("another") and told.ends_with("No.")
+    }
   }
 }
 
