@@ -1,5 +1,5 @@
 import server/scenarios { becomes_true, run_command, start_command }
-import ./creature
+import ./creature { Creature }
 import ./fire { Fire }
 import ./noises { Noise }
 import ./trials { Action, Trial, all_actions }
@@ -80,13 +80,82 @@ fn line_for(action: Action) -> Text {
   }
 }
 
-// This goes by the printed page alone, as a suspicious player would.
+// The rest of these tests go by the printed page alone, as a suspicious player would.
+
+// A prompt or the dawn, and the paragraphs below it, each joined into one line.
+data Scene { heading: Text, paragraphs: List<Text> }
+
+fn scenes(story: Str) -> List<Scene> {
+  var found = List<Scene>()
+  for wrapped in story.split_text("\n\n") {
+    paragraph = wrapped.words().list().join(" ")
+    if paragraph.starts_with("---") {
+      found.push(Scene { heading: paragraph, paragraphs: [] })
+    } else if not found.is_empty() and not paragraph.is_empty() {
+      found[found.size - 1].paragraphs.push(paragraph)
+    }
+  }
+
+  found
+}
+
+fn Scene.fire(self) -> Fire {
+  if @heading.contains("The fire is high.") { :high } else { :low }
+}
+
+fn actions_for(picks: [u8]) -> List<Action> {
+  choices = all_actions()
+  picks.map(pick => choices[Int(pick) % choices.size])
+}
+
+// The creatures that would have done what the scene says came of the action.
+fn Scene.narrow(self, possible: [Creature], action: Action) -> List<Creature> {
+  trial = Trial { action, fire: @fire() }
+  possible.filter(beast => @paragraphs[0].contains(trials.react(beast, trial).sign.text()))
+}
+
+test "the tally counts the creatures that fit the page, and those that have just stopped fitting" (
+  seed: u32,
+  picks: [u8; 8],
+) with scenarios {
+  actions = actions_for(picks)
+  with_game(() => {
+    story = scenes(transcript("--seed {seed}", actions.map(line_for).join("\n")))
+    var possible = creature.all()
+    for at, action in actions {
+      had = possible.size
+      possible = story[at].narrow(possible, action)
+      left = possible.size
+      expect possible.any(beast => beast.is_harmless())
+      expect story[at].paragraphs[1] == match (had - left, left) {
+        (_, 1) => "(There is only one thing that it can be.)"
+        (0, _) => "(It could still be any of {left} creatures.)"
+        (gone, _) => "(That rules out {gone}. It could still be any of {left} creatures.)"
+      }
+    }
+  })
+}
+
+test "the README's example is what's printed" with scenarios {
+  with_game(() => {
+    [dusk, _, dawn] = scenes(transcript("--seed 3", "throw it some bacon\nsleep\n"))
+      else panic("there are two prompts before dawn")
+    expect dusk.paragraphs[0]
+      == "You fling a rasher of bacon out past the edge of the light. "
+        + "You listen for it to land. It never lands."
+    expect dusk.paragraphs[1] == "(That rules out 648. It could still be any of 312 creatures.)"
+    expect dawn.paragraphs[0].ends_with("the Common Lonesome Spoondangler.")
+    expect dawn.paragraphs[4].ends_with(
+      "It was up a tree, and the bacon landed on its head. It wore it for a while."
+    )
+  })
+}
+
 test "the creature at dawn did all that was printed, and all of it is explained" (
   seed: u32,
   picks: [u8; 8],
 ) with scenarios {
-  choices = all_actions()
-  actions = picks.map(pick => choices[Int(pick) % choices.size])
+  actions = actions_for(picks)
   with_game(() => {
     story = transcript("--seed {seed}", actions.map(line_for).join("\n"))
     (dark, some(light)) =

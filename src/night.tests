@@ -72,6 +72,14 @@ test "a fright that has to be repeated late in the night comes with comfort" {
   expect told[7].ends_with("Now you almost smile.")
 }
 
+test tally {
+  960, 312 => "(That rules out 648. It could still be any of 312 creatures.)"
+  3, 2     => "(That rules out 1. It could still be any of 2 creatures.)"
+  2, 2     => "(It could still be any of 2 creatures.)"
+  2, 1     => "(There is only one thing that it can be.)"
+  1, 1     => "(There is only one thing that it can be.)"
+}
+
 test "thinking goes over the clues, and leaves out what they have ruled out" {
   var camp = Night.new(1)
   expect camp.think()[0].contains("It has two or three or seven eyes.")
