@@ -136,6 +136,65 @@ test "the tally counts the creatures that fit the page, and those that have just
   })
 }
 
+// Expects the line to offer each of the options that's in some creature's description, just once.
+fn expect_options(line: Str, lead: Str, options: [Str], descriptions: [Text]) {
+  open = options.filter(option => descriptions.any(text => text.contains("{lead} {option}")))
+  expect line.split_text(" or ").list().sorted() == open.sorted()
+}
+
+fn expect_possibilities(paragraph: Str, possible: [Creature]) {
+  [sizes, eyes, gaits, foods, fears] = paragraph.trim_suffix(".").split_text(". ").list()
+    else panic("there are five lines of possibilities")
+  descriptions = possible.map(beast => beast.description())
+  expect_options(
+    sizes.trim_prefix("For all that you know so far: It's the size of "),
+    "size of",
+    ["a teapot", "a sheepdog", "a pony", "a haystack"],
+    descriptions,
+  )
+  expect_options(
+    eyes.trim_prefix("It has ").trim_suffix(" eyes"),
+    "it has",
+    ["two", "three", "seven"],
+    descriptions,
+  )
+  expect_options(
+    gaits.trim_prefix("It "),
+    "It",
+    ["prowls", "hops", "slithers", "climbs"],
+    descriptions,
+  )
+  expect_options(
+    foods.trim_prefix("It eats "),
+    "nothing but",
+    ["meat", "sweets", "socks", "spoons", "embers"],
+    descriptions,
+  )
+  expect_options(
+    fears.trim_prefix("It fears "),
+    "afraid of",
+    ["fire", "loud noises", "the dark", "being alone"],
+    descriptions,
+  )
+}
+
+test "thinking offers every size, eye count, gait, food and fear that fits the page, and no other" (
+  seed: u32,
+  picks: [u8; 7],
+) with scenarios {
+  actions = actions_for(picks)
+  with_game(() => {
+    input = actions.map(action => "{line_for(action)}\nthink\n").join("")
+    story = scenes(transcript("--seed {seed}", input))
+    var possible = creature.all()
+    for at, action in actions {
+      possible = story[2 * at].narrow(possible, action)
+      thoughts = story[2 * at + 1].paragraphs
+      expect_possibilities(thoughts[thoughts.size - 1], possible)
+    }
+  })
+}
+
 test "the README's example is what's printed" with scenarios {
   with_game(() => {
     [dusk, _, dawn] = scenes(transcript("--seed 3", "throw it some bacon\nsleep\n"))

@@ -88,3 +88,15 @@ test "thinking goes over the clues, and leaves out what they have ruled out" {
   expect count.starts_with("10 pm, by a high fire. You counted its eyes.")
   expect possibilities.contains("It has {camp.teller.suspects[0].eyes.name} eyes.")
 }
+
+test "at dusk, thinking leaves everything open" {
+  [possibilities] = Night.new(1).think() else panic("there are no clues yet")
+  expect possibilities.lines() == [
+    "For all that you know so far:",
+    "  It's the size of a teapot or a sheepdog or a pony or a haystack.",
+    "  It has two or three or seven eyes.",
+    "  It prowls or hops or slithers or climbs.",
+    "  It eats meat or sweets or socks or spoons or embers.",
+    "  It fears fire or loud noises or the dark or being alone.",
+  ]
+}
