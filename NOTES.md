@@ -19,12 +19,12 @@
 ## Other rules
 - A night is eight actions, of an hour each. A line that isn't understood takes no time.
 - The fire burns low three hours after it was last fed, or at once when it's banked. An action is
-  judged by the fire as the prompt showed it.
+  judged by the fire as the prompt showed it, and that hour's noise is recalled under the same fire.
 - Harmless means that it doesn't eat meat, or is the size of a teapot. Dangerous creatures stay in
   the count of suspects, and in `think`, for as long as they fit.
 - The storyteller aims for eerie outcomes until midnight, dire ones until 3 am, and then calm ones.
   It gives up the mood sooner than leave itself too few creatures.
-- Three noises come unasked each night. They rule nothing out.
+- A noise comes unasked after the actions at 10 pm, 1 am and 4 am. It rules nothing out.
 - A count of the eyes is always exact.
 - The creature can't speak. It knocks a true yes or no to a question about its size, food, gait or
   fear, and the question is narrated as it was understood. Any question about eyes is a count. All

@@ -210,34 +210,58 @@ test "the README's example is what's printed" with scenarios {
   })
 }
 
+// The action, and then any noise that the scene tells of.
+fn Scene.events(self, action: Action) -> List<Action> {
+  overheard = @paragraphs[2..].map(paragraph => {
+    [noise] = Noise.all.filter(noise => paragraph.contains(noise.text))
+      else panic("only a noise may follow the tally")
+    Action.overhear(noise)
+  })
+
+  [action] + overheard
+}
+
+// How a clue from this scene should begin when it's recalled, such as "10 pm, by a high fire."
+fn Scene.dateline(self) -> Text {
+  "{@heading.trim_prefix("--- ").cut('.').0}, by a {@fire().name} fire."
+}
+
 test "the creature at dawn did all that was printed, and all of it is explained" (
   seed: u32,
   picks: [u8; 8],
 ) with scenarios {
   actions = actions_for(picks)
   with_game(() => {
-    story = transcript("--seed {seed}", actions.map(line_for).join("\n"))
-    (dark, some(light)) =
-      story.words().list().join(" ").cut_text("--- Dawn ---") else panic("dawn didn't come")
-    [beast] = creature.all().filter(beast => light.contains(beast.description()))
+    story = scenes(transcript("--seed {seed}", actions.map(line_for).join("\n")))
+    expect story.size == 9 and story[8].heading == "--- Dawn ---"
+    [meeting, _picture, description, _, ..] = story[8].paragraphs else panic("dawn is too short")
+    [beast] = creature.all().filter(beast => beast.description() == description)
       else panic("dawn should describe one creature")
+    expect meeting.ends_with("the {beast.species()}.")
 
-    var explained = 0
+    var explanations = List<Text>()
     for at, action in actions {
-      // The first piece is the opening, and then each hour has a prompt and what came of it.
-      pieces = dark.split_text("---").list()
-      (prompt, told) = (pieces[2 * at + 1], pieces[2 * at + 2])
-      fire: Fire = if prompt.contains("is high") { :high } else { :low }
-      overheard = Noise.all.filter(noise => told.contains(noise.text))
-      for event in [action] + overheard.map(noise => Action.overhear(noise)) {
-        reaction = trials.react(beast, Trial { action: event, fire })
-        expect told.contains(reaction.sign.text())
-        expect light.contains("{event.recap()} {reaction.sign.text()} {reaction.reason}")
-        explained += 1
+      scene = story[at]
+      for nth, event in scene.events(action) {
+        reaction = trials.react(beast, Trial { action: event, fire: scene.fire() })
+        sign = reaction.sign.text()
+        told = scene.paragraphs[2 * nth]  // The tally comes between the two.
+        expect told.starts_with(event.narration()) and told.contains(sign)
+        explanations.push("{scene.dateline()} {event.recap()} {sign} {reaction.reason}")
       }
     }
 
-    expect explained == 11
-    expect light.count(", by a high fire.") + light.count(", by a low fire.") == explained
+    expect explanations.size == 11
+    expect story[8].paragraphs[4..story[8].paragraphs.size - 1] == explanations
+  })
+}
+
+test "a noise is recalled under the fire that its hour's prompt showed" with scenarios {
+  with_game(() => {
+    [dusk, thinking, _, dawn] = scenes(transcript("", "bank the fire\nthink\n"))
+      else panic("there are three prompts before dawn")
+    expect dusk.fire() == :high and thinking.fire() == :low
+    expect thinking.paragraphs[1].starts_with("10 pm, by a high fire. Time passed.")
+    expect dawn.paragraphs[5].starts_with("10 pm, by a high fire. Time passed.")
   })
 }

@@ -43,7 +43,6 @@ pub fn Night.act(edit self, action: Action) -> List<Text> {
   had = @teller.suspects.size
   var story: List<Text> = [@narrate(action, hour)]
   story.push(tally(had, @teller.suspects.size))
-  @fuel = fuel_after(action, @fuel)
 
   if hour.has_noise() {
     noise = @rng.choice(Noise.all.filter(noise => noise.dread == hour.mood))
@@ -51,6 +50,9 @@ pub fn Night.act(edit self, action: Action) -> List<Text> {
     story.push(@narrate(:overhear(noise), hour))
   }
 
+  // The fire changes last, so that the whole hour is remembered under the one that the prompt
+  // showed.
+  @fuel = fuel_after(action, @fuel)
   @hour = hour.next()
   story
 }
