@@ -5,7 +5,7 @@ import ./dawn
 import ./fire { Fire }
 import ./hours { Hour }
 import ./noises { Noise }
-import ./storyteller { Storyteller }
+import ./storyteller { Clue, Storyteller }
 import ./trials { Action, Trial }
 
 const hours_of_fuel = 3
@@ -33,12 +33,37 @@ fn Night.fire(self) -> Fire {
 
 // Friends take an hour each, in turn.
 pub fn Night.prompt(self, hour: Hour, names: [Text]) -> Text {
+  claim result.starts_with("--- {hour.label}. The fire is {@fire().name}. ")
+
   who = if names.is_empty() { "What" } else { "{names[Int(hour) % names.size]}, what" }
   "--- {hour.label}. The fire is {@fire().name}. {who} do you do? ---"
 }
 
 // Spends the hour on an action.
 pub fn Night.act(edit self, action: Action) -> List<Text> {
+  proved require @hour is not none
+  claim never panics
+
+  spec earlier = (old @teller.clues).size
+  spec has_noise = old @hour is some(hour) and hour.has_noise()
+
+  // The record gains the action, and then any noise, under the hour and the fire of the prompt.
+  claim (old @teller.clues).is_prefix_of(@teller.clues)
+  claim @teller.clues.size == earlier + if has_noise { 2 } else { 1 }
+  claim @teller.clues[earlier].trial.action == action
+  claim if has_noise { @teller.clues[earlier + 1].trial.action is :overhear(_) }
+  claim every at in earlier..@teller.clues.size {
+    @teller.clues[at].hour == old @hour and @teller.clues[at].trial.fire == (old self).fire()
+  }
+
+  // It says what those clues say, with the tally between them, and nothing else.
+  claim result.size == if has_noise { 3 } else { 2 }
+  claim result[0] == narration(@teller.clues[earlier], old @teller.clues)
+  claim result[1] == tally(old @teller.suspects.size, @teller.suspects.size)
+  claim if has_noise {
+    result[2] == narration(@teller.clues[earlier + 1], @teller.clues[..earlier + 1])
+  }
+
   hour = @hour else panic("nobody acts after dawn")
   had = @teller.suspects.size
   var story: List<Text> = [@narrate(action, hour)]
@@ -50,8 +75,7 @@ pub fn Night.act(edit self, action: Action) -> List<Text> {
     story.push(@narrate(:overhear(noise), hour))
   }
 
-  // The fire changes last, so that the whole hour is remembered under the one that the prompt
-  // showed.
+  // The fire changes last, so that the whole hour is remembered under the prompt's.
   @fuel = fuel_after(action, @fuel)
   @hour = hour.next()
   story
@@ -59,14 +83,25 @@ pub fn Night.act(edit self, action: Action) -> List<Text> {
 
 // All that's said of the creature before dawn goes through here, and so becomes a clue.
 fn Night.narrate(edit self, action: Action, hour: Hour) -> Text {
-  trial = Trial { action, fire: @fire() }
-  is_repeat = @teller.clues.any(clue => clue.trial == trial)
-  sign = @teller.tell(trial, hour, edit @rng)
+  claim if action is :overhear(_) { @teller.suspects == old @teller.suspects }
 
-  var told = action.narration()
-  if is_repeat { told += " It goes just as before." }
-  told += " {sign.text()}"
-  if sign.dread() != :calm and hours.comfort(hour) is some(comfort) { told += " {comfort}" }
+  trial = Trial { action, fire: @fire() }
+  earlier = @teller.clues.size
+  sign = @teller.tell(trial, hour, edit @rng)
+  narration(Clue { hour, trial, sign }, @teller.clues[..earlier])
+}
+
+// How a clue is told as it happens.
+fn narration(clue: Clue, earlier: [Clue]) -> Text {
+  claim result.starts_with(clue.trial.action.narration()) and result.contains(clue.sign.text())
+
+  var told = clue.trial.action.narration()
+  if earlier.any(other => other.trial == clue.trial) { told += " It goes just as before." }
+  told += " {clue.sign.text()}"
+  if clue.sign.dread() != :calm and hours.comfort(clue.hour) is some(comfort) {
+    told += " {comfort}"
+  }
+
   told
 }
 
@@ -78,7 +113,9 @@ fn fuel_after(action: Action, fuel: Size) -> Size {
   }
 }
 
-fn tally(had: Int, left: Int) -> Text {
+fn tally(had: Size, left: Size) -> Text {
+  claim never panics
+
   if left == 1 {
     "(There is only one thing that it can be.)"
   } else if left == had {

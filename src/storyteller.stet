@@ -47,6 +47,9 @@ pub fn Storyteller.tell(edit self, trial: Trial, hour: Hour, edit rng: Rng) -> S
     @suspects.has(beast) == ((old @suspects).has(beast) and sign_of(beast, trial) == result)
   }
 
+  // A noise rules nothing out, so it can't make the tally before it untrue.
+  claim if trial.action is :overhear(_) { @suspects == old @suspects }
+
   outcomes = @harmless_suspects().map(beast => sign_of(beast, trial))
   sign = best_for_story(outcomes, hour, edit rng)
   @suspects.retain(beast => sign_of(beast, trial) == sign)
