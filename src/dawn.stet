@@ -1,12 +1,16 @@
 // The end of the story: the creature is revealed, and the night is gone through clue by clue.
-import random { Rng }
 import ./creature { Appetite, Creature, Fear }
-import ./storyteller { Clue, Storyteller }
+import ./storyteller { Clue }
 import ./trials { Action }
 
-// Returns the paragraphs of the ending.
-pub fn tell(teller: Storyteller, edit rng: Rng) -> List<Text> {
-  beast = teller.reveal(edit rng)
+// Returns the paragraphs of the ending, in which this creature is revealed.
+pub fn tell(beast: Creature, clues: [Clue]) -> List<Text> {
+  proved require storyteller.fits(beast, clues)
+  claim result.has(beast.description())
+
+  // No clue is left out.
+  claim every clue in clues { result.has(explanation(beast, clue)) }
+
   var story: List<Text> = [
     "--- Dawn ---",
     "The dark thins to gray, the gray to green, and there it is, blinking: the {beast.species()}.",
@@ -14,16 +18,18 @@ pub fn tell(teller: Storyteller, edit rng: Rng) -> List<Text> {
     beast.description(),
   ]
 
-  if not teller.clues.is_empty() { story.push("And all at once, the night makes sense.") }
-  for clue in teller.clues { story.push(explanation(beast, clue)) }
+  if not clues.is_empty() { story.push("And all at once, the night makes sense.") }
+  for clue in clues { story.push(explanation(beast, clue)) }
 
-  story.push(farewell(beast, teller.clues.map(clue => clue.trial.action)))
+  story.push(farewell(beast, clues.map(clue => clue.trial.action)))
   story
 }
 
 fn explanation(beast: Creature, clue: Clue) -> Text {
   // The reason that's given is the reason for the very sign that was narrated.
   proved require trials.react(beast, clue.trial).sign == clue.sign
+  claim result.starts_with(clue.recap())
+    and result.ends_with(trials.react(beast, clue.trial).reason)
 
   "{clue.recap()}\n    {trials.react(beast, clue.trial).reason}"
 }

@@ -1,4 +1,6 @@
+import random
 import ./creature
+import ./storyteller { Storyteller }
 import ./trials { Trial }
 
 test "every picture has the creature's number of eyes" {
@@ -36,7 +38,7 @@ test "dawn describes the creature that was counted" (seed: u32) {
     else => "seven"
   }
 
-  expect tell(teller, edit rng).join("\n").contains("it has {word} eyes")
+  expect tell(teller.reveal(edit rng), teller.clues).join("\n").contains("it has {word} eyes")
 }
 
 test "the farewell depends on whether it was fed, and whether it was scared" {

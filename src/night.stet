@@ -127,6 +127,8 @@ fn tally(had: Size, left: Size) -> Text {
 
 // Goes over the clues, and what they leave open.
 pub fn Night.think(self) -> List<Text> {
+  claim every at, clue in @teller.clues { result[at] == clue.recap() }
+
   suspects = @teller.suspects
   possibilities = [
     "For all that you know so far:",
@@ -145,6 +147,9 @@ fn alternatives(suspects: [Creature], part: fn(Creature) -> Text) -> Text {
 }
 
 pub fn Night.end(edit self) -> List<Text> {
+  // The ending is that of the creature that the storyteller settled on, and of the whole record.
+  claim any Storyteller.reveal returned beast { result == dawn.tell(beast, old @teller.clues) }
+
   @hour = none
-  dawn.tell(@teller, edit @rng)
+  dawn.tell(@teller.reveal(edit @rng), @teller.clues)
 }

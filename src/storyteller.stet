@@ -10,6 +10,9 @@ import ./trials { Trial }
 pub data Clue { hour: Hour, trial: Trial, sign: Sign }
 
 pub fn Clue.recap(self) -> Text {
+  claim result.starts_with("{@hour.label}, by a {@trial.fire.name} fire.")
+  claim result.ends_with(@sign.text())
+
   "{@hour.label}, by a {@trial.fire.name} fire. {@trial.action.recap()} {@sign.text()}"
 }
 
