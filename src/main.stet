@@ -2,8 +2,11 @@ import cli
 import io
 import printf
 import ./commands
+import ./dawn
 import ./night { Night }
 import ./page
+import ./storyteller { Storyteller }
+import ./trials
 
 // A campfire story. Type what you do about the eyes in the dark, and at dawn, meet their owner.
 data Options {
@@ -13,7 +16,24 @@ data Options {
 
 Options is cli.Cli { names as "NAME", seed as "--seed N" }
 
+// Nothing finds out what a creature would do, except to add a clue or to explain one at dawn.
+claim never uses trials.react except [Storyteller.tell, dawn.tell]
+claim never uses Storyteller.tell except [Night.act]
+
 fn play(seed: u64, names: [Text]) {
+  // There's one night, and each action is taken at the hour and the fire of the latest prompt.
+  claim Night.new.calls.size == 1
+  claim before Night.act(acting, _) {
+    last Night.prompt(shown, hour, _) returned prompt
+      and acting.hour == hour
+      and acting.fire() == shown.fire()
+      and page.print([prompt]) called
+  }
+
+  // What the night has to say is printed.
+  claim after Night.act(_, _) returned story { page.print(story) called }
+  claim after Night.end(_) returned story { page.print(story) called }
+
   var camp = Night.new(seed), input = io.stdin()
   page.print(night.opening)
   page.print([commands.help])

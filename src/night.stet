@@ -27,7 +27,7 @@ pub const opening: List<Text> = [
   "Eyes. They have been there for some time.",
 ]
 
-fn Night.fire(self) -> Fire {
+pub fn Night.fire(self) -> Fire {
   if @fuel > 0 { :high } else { :low }
 }
 
