@@ -30,5 +30,7 @@
   fear, and the question is narrated as it was understood. Any question about eyes is a count. All
   remarks and questions that the storyteller has no topic for are one and the same test.
 - A line does one thing, which is the first that it names.
+- The farewell goes by the explanations above it. The creature was fed if one says that it ate what
+  was thrown, and frightened if one says that the campers set off its fear, even by a question.
 - Scraps and firewood never run out.
 - The end of the input brings dawn, as `sleep` does. `quit` reveals nothing.

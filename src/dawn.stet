@@ -1,7 +1,7 @@
 // The end of the story: the creature is revealed, and the night is gone through clue by clue.
-import ./creature { Appetite, Creature, Fear }
+import ./creature { Creature }
 import ./storyteller { Clue }
-import ./trials { Action }
+import ./trials
 
 // Returns the paragraphs of the ending, in which this creature is revealed.
 pub fn tell(beast: Creature, clues: [Clue]) -> List<Text> {
@@ -21,7 +21,7 @@ pub fn tell(beast: Creature, clues: [Clue]) -> List<Text> {
   if not clues.is_empty() { story.push("And all at once, the night makes sense.") }
   for clue in clues { story.push(explanation(beast, clue)) }
 
-  story.push(farewell(beast, clues.map(clue => clue.trial.action)))
+  story.push(farewell(beast, clues))
   story
 }
 
@@ -35,9 +35,10 @@ fn explanation(beast: Creature, clue: Clue) -> Text {
 }
 
 // How it parts from the campers depends on what they did to it, though they didn't know it then.
-fn farewell(beast: Creature, actions: [Action]) -> Text {
-  was_fed = actions.any(action => feeds(action, beast.appetite))
-  was_scared = actions.any(action => scares(action, beast.fear))
+// That comes from the reactions that have just been explained, so that the two can't disagree.
+fn farewell(beast: Creature, clues: [Clue]) -> Text {
+  was_fed = clues.any(clue => trials.react(beast, clue.trial).was_fed)
+  was_scared = clues.any(clue => trials.react(beast, clue.trial).was_scared)
   match (was_fed, was_scared) {
     (true, false) => "You gave it just what it likes best. It follows you all the way back to the "
       + "road, and is very hard to explain to the bus driver."
@@ -48,23 +49,6 @@ fn farewell(beast: Creature, actions: [Action]) -> Text {
     (false, false) => "It gives the camp one last look, in case of {beast.appetite.food}. Then "
       + "it nods to you, as one does to a neighbor, and goes home to bed."
   }
-}
-
-table feeds(action: Action, appetite: Appetite) -> Bool {
-  :throw(:bacon)       | :meat   => true
-  :throw(:marshmallow) | :sweets => true
-  :throw(:sock)        | :wool   => true
-  :throw(:spoon)       | :tin    => true
-  :throw(:ember)       | :embers => true
-  _                    | _       => false
-}
-
-table scares(action: Action, fear: Fear) -> Bool {
-  :throw(:ember) or :deed(:stoke) | :fire                                  => true
-  :throw(:stone) or :throw(:spoon) or :deed(:din) or :deed(:sing) | :noise => true
-  :deed(:bank)                    | :dark                                  => true
-  :deed(:hide)                    | :solitude                              => true
-  _                               | _                                      => false
 }
 
 fn picture(beast: Creature) -> Text {

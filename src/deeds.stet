@@ -68,7 +68,7 @@ fn to_song(beast: Creature) -> Reaction {
   sway = eerie("The eyes begin to swing from side to side, like a pendulum.")
   hum = calm("By the chorus, something is humming along. It takes the harmony.")
   if beast.fear == :noise {
-    howl.because("It fears loud noises. There is no kind way to say this.")
+    howl.because("It fears loud noises. There is no kind way to say this.").scared()
   } else if beast.fear == :solitude {
     hum.because("It hates being alone, and it has always wanted to be in a choir.")
   } else if beast.is_big() {
@@ -86,6 +86,7 @@ fn to_din(beast: Creature) -> Reaction {
   applause = calm("When you stop, there's a patter of what can only be applause.")
   if beast.fear == :noise {
     charge.because("It fears loud noises. It ran away, but it panicked and did so in a circle.")
+      .scared()
   } else if beast.appetite == :tin {
     charge.because("It loves spoons, and it took that for the dinner gong.")
   } else if beast.gait == :climbs {
@@ -105,6 +106,7 @@ fn to_hiding(beast: Creature) -> Reaction {
   counting = calm("It grunts twenty times, evenly, and goes to look behind the wrong bush.")
   if beast.fear == :solitude {
     pressing.because("It hates being alone, and it had come to lean on the last place it saw you.")
+      .scared()
   } else if beast.gait == :prowls {
     pressing.because("It prowled up to see if you were ill, and caught its feet in the ropes.")
   } else if beast.appetite == :embers or beast.bulk == :tiny {
@@ -153,7 +155,7 @@ fn to_stoking(beast: Creature) -> Reaction {
   scream = eerie("The eyes shrink to slits, and there's a noise like a kettle.")
   bask = calm("The eyes droop, half shut, like a cat's on a windowsill.")
   if beast.fear == :fire {
-    scream.because("It fears fire, and that was a scream, which it was trying to keep in.")
+    scream.because("It fears fire, and that was a scream, which it was trying to keep in.").scared()
   } else if beast.fear == :dark {
     nearer.because("It fears the dark, and it shuffled up gratefully to the light.")
   } else if beast.appetite == :embers {
@@ -171,6 +173,7 @@ fn to_banking(beast: Creature) -> Reaction {
   settle = calm("Something turns around three times, flops down, and yawns.")
   if beast.fear == :dark {
     close.because("It fears the dark, and it was huddling up to what little light you'd left.")
+      .scared()
   } else if beast.fear == :fire {
     close.because("It fears fire, and at last it could come and meet you properly.")
   } else if beast.appetite == :embers or beast.eyes == :three {

@@ -125,7 +125,7 @@ fn to_harm(beast: Creature) -> Reaction {
   if beast.appetite == :sweets or beast.appetite == :embers {
     laugh.because("Those were hiccups. It eats {beast.appetite.food}, and it eats them too fast.")
   } else if beast.fear == :noise {
-    laugh.because("It was sobbing. It fears loud noises, and you would keep shouting.")
+    laugh.because("It was sobbing. It fears loud noises, and you would keep shouting.").scared()
   } else if beast.eyes == :seven {
     sway.because("It meant to shake its head. With seven eyes, half a shake makes it dizzy.")
   } else if beast.bulk == :tiny {
@@ -160,8 +160,10 @@ fn to_fright(beast: Creature, fire: Fire) -> Reaction {
     behind.because("It fears fire. The fire was high, and you were standing in front of it.")
   } else if beast.gait == :prowls or beast.eyes == :seven {
     clicking.because("You'd made it think of {beast.fear.cause}, and its teeth were chattering.")
+      .scared()
   } else {
     tremble.because("You'd made it think of {beast.fear.cause}, and it had to hold on to a bush.")
+      .scared()
   }
 }
 
@@ -170,7 +172,7 @@ fn to_company(beast: Creature) -> Reaction {
   wail = eerie("A wail goes up, and wavers, and dies away among the trees.")
   shrug = calm("The eyes look left. The eyes look right. Something shrugs.")
   if beast.fear == :solitude {
-    wail.because("It hates being alone, and you had to go and bring it up.")
+    wail.because("It hates being alone, and you had to go and bring it up.").scared()
   } else if beast.bulk == :huge {
     around.because("There is only one of it. It's just so huge that those were its ends.")
   } else if beast.gait == :hops {

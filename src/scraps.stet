@@ -33,7 +33,7 @@ fn to_bacon(beast: Creature) -> Reaction {
   caught = eerie("You listen for it to land. It never lands.")
   sneeze = calm("Sniffing. A pause. Then a small, disgusted sneeze.")
   if beast.appetite == :meat {
-    crunching.because("It loves meat, and nobody ever taught it to chew quietly.")
+    crunching.because("It loves meat, and nobody ever taught it to chew quietly.").fed()
   } else if beast.gait == :climbs {
     caught.because("It was up a tree, and the bacon landed on its head. It wore it for a while.")
   } else if beast.is_big() and beast.fear != :solitude {
@@ -50,9 +50,9 @@ fn to_marshmallow(beast: Creature) -> Reaction {
   pale = eerie("A small pale shape rises off the ground, and hangs beside the eyes.")
   purr = calm("A low, rolling sound comes back to you. It is very like a purr.")
   if beast.appetite == :sweets and beast.is_big() {
-    purr.because("It loves sweets. That was hardly a crumb to it, but it made it last.")
+    purr.because("It loves sweets. That was hardly a crumb to it, but it made it last.").fed()
   } else if beast.appetite == :sweets {
-    choking.because("It loves sweets, and in its hurry it glued its own jaws together.")
+    choking.because("It loves sweets, and in its hurry it glued its own jaws together.").fed()
   } else if beast.gait == :slithers {
     choking.because("It slithered over the thing, stuck fast, and had to peel itself off.")
   } else if beast.gait == :hops {
@@ -71,7 +71,7 @@ fn to_sock(beast: Creature) -> Reaction {
   breathing = eerie("You hear it draw in a long breath. It is learning your smell.")
   sigh = calm("There is some rummaging, and then a long, comfortable sigh.")
   if beast.appetite == :wool {
-    ripping.because("It loves socks, and sucks them up by the thread, like spaghetti.")
+    ripping.because("It loves socks, and sucks them up by the thread, like spaghetti.").fed()
   } else if beast.bulk == :tiny {
     sigh.because("It is so tiny that it got inside, and was warm for the first time in weeks.")
   } else if beast.gait == :prowls or beast.gait == :hops {
@@ -88,9 +88,9 @@ fn to_spoon(beast: Creature) -> Reaction {
   doubled = eerie("Something glints beside the eyes, and turns slowly, over and over.")
   squeak = calm("The spoon clinks on a rock, and something lets out a startled squeak.")
   if beast.appetite == :tin {
-    scraping.because("It loves spoons. It starts at the handle, and saves the bowl for last.")
+    scraping.because("It loves spoons. It starts at the handle, and saves the bowl for last.").fed()
   } else if beast.fear == :noise {
-    squeak.because("It fears loud noises, and it counts that as one.")
+    squeak.because("It fears loud noises, and it counts that as one.").scared()
   } else if beast.gait == :slithers {
     scraping.because("The spoon lodged under it, and it slithered off across the gravel.")
   } else if beast.eyes == :two {
@@ -110,10 +110,12 @@ fn to_ember(beast: Creature) -> Reaction {
   retreat = calm("There's a yelp and a scuffle, and the eyes reappear a long way back.")
   if beast.appetite == :embers and beast.fear == :fire {
     swallowed.because("It loves embers but fears fire, so it bolts them before it loses its nerve.")
+      .fed()
+      .scared()
   } else if beast.appetite == :embers {
-    swallowed.because("It loves embers, and that one was done just right.")
+    swallowed.because("It loves embers, and that one was done just right.").fed()
   } else if beast.fear == :fire {
-    retreat.because("It fears fire, and you threw some at it.")
+    retreat.because("It fears fire, and you threw some at it.").scared()
   } else if beast.fear == :dark {
     carried.because("It fears the dark, and you had just given it a night-light.")
   } else if beast.is_big() {
@@ -130,6 +132,7 @@ fn to_crust(beast: Creature, fire: Fire) -> Reaction {
   patting = calm("There's a busy little patting sound, like someone doing the gardening.")
   if fire == :low and beast.fear == :dark {
     rush.because("It fears the dark, the fire was low, and something had just flown at it.")
+      .scared()
   } else if beast.gait == :hops {
     rush.because("It hopped over to look, and overshot. It has never been good at stopping.")
   } else if beast.fear == :solitude {
@@ -154,7 +157,7 @@ fn to_stone(beast: Creature) -> Reaction {
   } else if beast.bulk == :huge {
     rising.because("It is huge, and it had been lying flat so as not to alarm you.")
   } else if beast.fear == :noise {
-    whimper.because("It fears loud noises, and the stone hit a hollow trunk.")
+    whimper.because("It fears loud noises, and the stone hit a hollow trunk.").scared()
   } else if beast.gait == :prowls {
     gone.because("It shut its eyes so that you couldn't see it, and prowled off on tiptoe.")
   } else if beast.eyes == :two {

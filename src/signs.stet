@@ -8,8 +8,14 @@ pub data Omen { dread: Dread, text: Text }
 // All that the campers are told of a reaction before dawn.
 pub type Sign = omen(Omen) | eyes(Int) | knocks(is_yes: Bool, Dread)
 
-// The reason is kept back until dawn.
-pub data Reaction { sign: Sign, reason: Text }
+// All but the sign is kept back until dawn.
+pub data Reaction { sign: Sign, reason: Text, was_fed: Bool = false, was_scared: Bool = false }
+
+// Marks a reaction whose reason says that the creature ate what was thrown.
+pub fn Reaction.fed(take self) -> Reaction { Reaction { ..self, was_fed: true } }
+
+// Marks a reaction whose reason says that the campers set off the creature's fear.
+pub fn Reaction.scared(take self) -> Reaction { Reaction { ..self, was_scared: true } }
 
 pub fn calm(text: Str) -> Omen { Omen { dread: :calm, text } }
 pub fn eerie(text: Str) -> Omen { Omen { dread: :eerie, text } }

@@ -1,5 +1,5 @@
 // The things that can be tried on a creature, and the one function that says how it reacts.
-import ./creature { Creature }
+import ./creature { Appetite, Creature }
 import ./deeds { Deed }
 import ./fire { Fire }
 import ./noises { Noise }
@@ -13,7 +13,23 @@ pub type Action = count_eyes | throw(Scrap) | ask(Question) | deed(Deed) | overh
 // An action, and the conditions that it was tried under. The spec calls this a test.
 pub data Trial { action: Action, fire: Fire }
 
+spec fn feeds(action: Action, appetite: Appetite) -> Bool {
+  match appetite {
+    :meat => action == :throw(:bacon)
+    :sweets => action == :throw(:marshmallow)
+    :wool => action == :throw(:sock)
+    :tin => action == :throw(:spoon)
+    :embers => action == :throw(:ember)
+  }
+}
+
 pub fn react(beast: Creature, trial: Trial) -> Reaction {
+  // It eats its own food whenever that's thrown, and nothing else.
+  claim result.was_fed == feeds(trial.action, beast.appetite)
+
+  // The campers are never blamed for a fright that they had no hand in.
+  claim if trial.action is :overhear(_) { not result.was_scared }
+
   match trial.action {
     :count_eyes => Reaction {
       sign: :eyes(beast.eyes.count),
