@@ -37,21 +37,39 @@ pub table Eyes | count: Int {
 
 pub data Creature { bulk: Bulk, appetite: Appetite, gait: Gait, fear: Fear, eyes: Eyes }
 
-pub fn all() -> List<Creature> {
-  var creatures = List<Creature>()
-  for bulk in Bulk.all {
-    for appetite in Appetite.all {
-      for gait in Gait.all {
-        for fear in Fear.all {
-          for eyes in Eyes.all {
-            creatures.push(Creature { bulk, appetite, gait, fear, eyes })
-          }
-        }
-      }
-    }
-  }
+// A creature's number has a digit for each part, and its eyes are the last digit.
+const per_fear = Eyes.all.size
+const per_gait = Fear.all.size * per_fear
+const per_appetite = Gait.all.size * per_gait
+const per_bulk = Appetite.all.size * per_appetite
+const creature_count = Bulk.all.size * per_bulk
 
-  creatures
+spec fn number_of(beast: Creature) -> Int {
+  Int(beast.bulk) * per_bulk
+    + Int(beast.appetite) * per_appetite
+    + Int(beast.gait) * per_gait
+    + Int(beast.fear) * per_fear
+    + Int(beast.eyes)
+}
+
+fn numbered(number: Int) -> Creature {
+  require 0 <= number < creature_count
+  claim number_of(result) == number
+
+  Creature {
+    bulk: Bulk.all[number / per_bulk],
+    appetite: Appetite.all[number % per_bulk / per_appetite],
+    gait: Gait.all[number % per_appetite / per_gait],
+    fear: Fear.all[number % per_gait / per_fear],
+    eyes: Eyes.all[number % per_fear],
+  }
+}
+
+pub fn all() -> List<Creature> {
+  claim every beast: Creature { result.has(beast) } by { prove result[number_of(beast)] == beast }
+  claim result.all_distinct(beast => beast)
+
+  List.filled_by(creature_count, numbered)
 }
 
 pub fn Creature.is_big(self) -> Bool { @bulk is :large | :huge }

@@ -27,6 +27,8 @@ pub type Storyteller { pub readonly clues: List<Clue>, pub readonly suspects: Li
   claim any beast in @suspects { beast.is_harmless() }
   // The suspects are all of the creatures that fit, and no others.
   claim every beast: Creature { @suspects.has(beast) == fits(beast, @clues) }
+  // None is listed twice, so their number is the number of creatures that fit.
+  claim @suspects.all_distinct(beast => beast)
   // No two clues give different results for the same test under the same conditions.
   claim every first in @clues {
     every second in @clues {
