@@ -55,6 +55,16 @@ pub fn Storyteller.tell(edit self, trial: Trial, hour: Hour, edit rng: Rng) -> S
   // A noise rules nothing out, so it can't make the tally before it untrue.
   claim if trial.action is :overhear(_) { @suspects == old @suspects }
 
+  // It gives the hour's mood whenever a harmless creature offers it and the reserve can be kept.
+  spec candidates = (old self).harmless_suspects()
+  claim every beast in candidates {
+    if sign_of(beast, trial).dread() == hour.mood
+        and candidates.count(other => sign_of(other, trial) == sign_of(beast, trial))
+          >= hour.reserve {
+      result.dread() == hour.mood
+    }
+  }
+
   outcomes = @harmless_suspects().map(beast => sign_of(beast, trial))
   sign = best_for_story(outcomes, hour, edit rng)
   @suspects.retain(beast => sign_of(beast, trial) == sign)
@@ -66,6 +76,9 @@ pub fn Storyteller.tell(edit self, trial: Trial, hour: Hour, edit rng: Rng) -> S
 pub fn Storyteller.reveal(self, edit rng: Rng) -> Creature {
   claim never panics
   claim fits(result, @clues) and result.is_harmless()
+
+  // It would never eat a camper, whatever `is_harmless` may come to say.
+  claim if result.appetite == :meat { result.bulk == :tiny }
   claim every clue in @clues {
     if clue.sign is :eyes(counted) { counted == result.eyes.count }
   }
@@ -86,13 +99,36 @@ fn Storyteller.harmless_suspects(self) -> List<Creature> {
 
 // Returns the outcome that suits the hour best, given one for each candidate. Ties go by chance.
 fn best_for_story(outcomes: [Sign], hour: Hour, edit rng: Rng) -> Sign {
+  claim never panics
+  proved require not outcomes.is_empty()
   claim outcomes.has(result)
 
+  // If any outcome keeps the reserve, the one that's chosen does. If one of those has the hour's
+  // mood, so does the one that's chosen.
+  claim every sign in outcomes {
+    if backers(outcomes, sign) >= hour.reserve {
+      backers(outcomes, result) >= hour.reserve
+        and (sign.dread() != hour.mood or result.dread() == hour.mood)
+    }
+  }
+
   var choices = Set.of(outcomes).keys()
+  prove every sign in outcomes { choices.has(sign) }
   rng.shuffle(edit choices)
-  choices.min_by(sign => misfit(hour, sign.dread(), outcomes.count(other => other == sign)))
+  prove every sign in outcomes { choices.has(sign) }
+  prove choices.has(outcomes[0])
+  best = choices.min_by(sign => misfit(hour, sign.dread(), backers(outcomes, sign)))
     else panic("a harmless creature always fits")
+  prove every sign in choices {
+    misfit(hour, best.dread(), backers(outcomes, best))
+      <= misfit(hour, sign.dread(), backers(outcomes, sign))
+  }
+
+  best
 }
+
+// How many of the candidates would be left by this outcome.
+fn backers(outcomes: [Sign], sign: Sign) -> Size { outcomes.count(other => other == sign) }
 
 // How badly an outcome would suit the story, if it left this many harmless creatures. Keeping the
 // reserve comes before the mood, since a creature that's decided early leaves no choice of mood.

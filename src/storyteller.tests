@@ -8,6 +8,19 @@ test "it gives the hour's mood, when it can" (seed: u32) {
   expect teller.tell(bacon, hour, edit rng).dread() == hour.mood
 }
 
+test "the mood is eerie until midnight, dire until 3 am, and then calm" {
+  expect Hour.all.map(hour => (hour.label, hour.mood)) == [
+    ("10 pm", :eerie),
+    ("11 pm", :eerie),
+    ("Midnight", :dire),
+    ("1 am", :dire),
+    ("2 am", :dire),
+    ("3 am", :calm),
+    ("4 am", :calm),
+    ("5 am", :calm),
+  ]
+}
+
 test "it gives up the mood to keep enough creatures in reserve" {
   expect misfit(:midnight, :calm, 50) < misfit(:midnight, :dire, 49)
   expect misfit(:midnight, :calm, 49) < misfit(:midnight, :dire, 48)
