@@ -44,7 +44,7 @@ test "questions are asked, in the campers' own words" {
 
 test "commands that take no time" {
   expect parse(each("help", "?", "", "  ", "What can we throw?")) == :help
-  expect parse("Go to sleep.") == :sleep
+  expect parse(each("Go to sleep.", "dawn", "wait for dawn", "wait until dawn")) == :sleep
   expect parse(each("think", "clues")) == :think
   expect parse("QUIT") == :quit
 }
@@ -68,6 +68,18 @@ test "a stray word doesn't spend the hour on the wrong thing" {
   expect parse("let's sleep") == :sleep
   expect parse("don't go to sleep") == :unclear(:negative)
   expect parse("where do you sleep?") == :act(:ask(:open(:other)))
+}
+
+test "a line does the first thing that it names" {
+  expect parse("sing, and then throw the bacon") == :act(:deed(:sing))
+  expect parse("throw the bacon, and then sing") == :act(:throw(:bacon))
+  expect parse("count its eyes and go to sleep") == :act(:count_eyes)
+  expect parse("go to sleep and count its eyes") == :sleep
+}
+
+test "his isn't the plural of hi" {
+  expect parse("tickle his tummy") == :unclear(:unknown)
+  expect parse("what is his game") == :act(:ask(:open(:other)))
 }
 
 test "any line can be parsed" (line: Text) { _ = parse(line) }

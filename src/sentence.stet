@@ -40,7 +40,8 @@ fn begins_with(words: [Text], phrase: [Str]) -> Bool {
 }
 
 fn is_form_of(word: Str, singular: Str) -> Bool {
-  word == singular or word.strip_suffix("s") == singular
+  // "His" would otherwise count as "hi", and spend the hour on a greeting.
+  word == singular or (word != "his" and word.strip_suffix("s") == singular)
 }
 
 pub fn Sentence.has(self, phrases: Str) -> Bool { @find(phrases) is not none }
