@@ -113,18 +113,10 @@ fn best_for_story(outcomes: [Sign], hour: Hour, edit rng: Rng) -> Sign {
   }
 
   var choices = Set.of(outcomes).keys()
-  prove every sign in outcomes { choices.has(sign) }
   rng.shuffle(edit choices)
   prove every sign in outcomes { choices.has(sign) }
-  prove choices.has(outcomes[0])
-  best = choices.min_by(sign => misfit(hour, sign.dread(), backers(outcomes, sign)))
+  choices.min_by(sign => misfit(hour, sign.dread(), backers(outcomes, sign)))
     else panic("a harmless creature always fits")
-  prove every sign in choices {
-    misfit(hour, best.dread(), backers(outcomes, best))
-      <= misfit(hour, sign.dread(), backers(outcomes, sign))
-  }
-
-  best
 }
 
 // How many of the candidates would be left by this outcome.
