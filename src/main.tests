@@ -234,19 +234,23 @@ test "the creature at dawn did all that was printed, and all of it is explained"
   with_game(() => {
     story = scenes(transcript("--seed {seed}", actions.map(line_for).join("\n")))
     expect story.size == 9 and story[8].heading == "--- Dawn ---"
-    [meeting, _picture, description, _, ..] = story[8].paragraphs else panic("dawn is too short")
+    [meeting, picture, description, _, ..] = story[8].paragraphs else panic("dawn is too short")
     [beast] = creature.all().filter(beast => beast.description() == description)
       else panic("dawn should describe one creature")
     expect meeting.ends_with("the {beast.species()}.")
+    expect picture.count("O") == beast.eyes.count
 
-    var explanations = List<Text>()
+    var explanations = List<Text>(), tried = List<Trial>()
     for at, action in actions {
       scene = story[at]
       for nth, event in scene.events(action) {
-        reaction = trials.react(beast, Trial { action: event, fire: scene.fire() })
+        trial = Trial { action: event, fire: scene.fire() }
+        reaction = trials.react(beast, trial)
         sign = reaction.sign.text()
         told = scene.paragraphs[2 * nth]  // The tally comes between the two.
         expect told.starts_with(event.narration()) and told.contains(sign)
+        expect told.contains("It goes just as before.") == tried.has(trial)
+        tried.push(trial)
         explanations.push("{scene.dateline()} {event.recap()} {sign} {reaction.reason}")
       }
     }
