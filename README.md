@@ -25,24 +25,58 @@ And if you then `sleep`, dawn brings the Common Lonesome Spoondangler, and the t
     while.
 
 ## What's proved
-These hold of the storyteller's record of clues, whatever is tried and in whatever order.
+These hold whatever is tried, and in whatever order.
+
+**The storyteller's record of clues**
 - At least one creature fits every clue so far, and at least one that fits is harmless.
 - The storyteller always has an outcome to give, and a creature to reveal.
-- Each outcome rules out every creature that would have done something else, and no other.
+- Each outcome rules out every creature that would have done something else, and no other. A noise
+  rules out none, and no creature is counted twice.
 - The same test, with the fire in the same state, never gives two different results.
-- The creature that's revealed is harmless, and would have caused every clue. It has as many eyes as
-  were counted, and every yes or no that was knocked is true of it.
-- An explanation at dawn comes from that creature's reaction, and that reaction is the one that
-  caused the clue.
+- The outcome has the hour's mood whenever enough of the harmless creatures that are left would give
+  one such outcome. "Enough" is the hour's reserve, in src/hours.stet.
+- The creature that's revealed would have caused every clue, and isn't a meat-eater bigger than a
+  teapot. It has as many eyes as were counted, and every yes or no that was knocked is true of it.
+
+**From that record to the story**
+- Each action, and any noise after it, goes into the record under the hour and the fire that the
+  latest prompt showed. No earlier clue is changed or lost.
+- An hour's paragraphs tell just those clues, with a tally that's worked out from how many creatures
+  fitted before and after.
+- `think` recalls every clue, with its hour and its fire.
+- Dawn describes the creature that's revealed, and explains every clue in the record. Each
+  explanation comes from that creature's reaction, and that reaction is the one that caused the clue.
+- A reaction counts as a meal just when the creature is thrown its own food, and a noise never counts
+  as a fright.
+- The prompt before each action, each hour's paragraphs and the ending are all passed on to be
+  printed.
+
+**Where the proofs stop.** They begin once a line has been understood as an action, and end where
+paragraphs are handed to `page.print`. They don't read English. What a creature "would do" is
+whatever `trials.react` says, and a sentence that said the wrong thing would still pass them.
 
 ## What's only tested
-- That the printed page matches that record, and that dawn leaves no clue out. Generated nights are
-  played through the whole program, and checked against the creature that they describe.
-- That the wording of an explanation suits the creature. Every creature's are searched for telltale
-  phrases, such as "hopped" or "fears fire".
+On generated nights, played through the whole program and judged by the printed page:
+- That the tally's words and numbers match the creatures that fit the page.
+- That the five lines of possibilities in `think` offer all that fits, and nothing else.
+- That the creature which dawn names did all that was printed, and that the explanations are printed
+  whole and in order.
+
+For every creature, with every action and both states of the fire:
+- That the printed answer to each of the fifteen yes-or-no questions agrees with the description at
+  dawn, that a count prints the right number, and that different outcomes read differently.
+- That the farewell says that it was fed, or frightened, just when an explanation above it does. This
+  goes by lists of phrases, and several actions together are only sampled.
+- That the wording of an explanation suits the creature. They're searched for telltale phrases, such
+  as "hopped" or "fears fire".
+
+And by samples or examples:
 - That dread builds and then eases, and that the creature usually stays undecided until dawn. This
   is measured over 200 nights, and a single night can go against it.
-- Understanding typed lines, the fire, the picture and the farewell.
+- Understanding typed lines, the length of the night, when the fire burns low, when noises come, the
+  picture, and that wrapping loses no words.
+
+No rule is left to a check at run time.
 
 ## Where things are
 | In src/ | What it has |
