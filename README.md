@@ -45,13 +45,14 @@ These hold whatever is tried, and in whatever order.
   fitted before and after.
 - `think` recalls every clue, with its hour and its fire.
 - Dawn describes the creature that's revealed, and explains every clue in the record. Each
-  explanation comes from that creature's reaction, and that reaction is the one that caused the clue.
-- A reaction counts as a meal just when the creature is thrown its own food, and a noise never counts
-  as a fright.
+  explanation comes from that creature's reaction, and that reaction is the one that caused the
+  clue.
+- A reaction counts as a meal just when the creature is thrown its own food, and a noise never
+  counts as a fright.
 - The prompt before each action, each hour's paragraphs and the ending are all passed on to be
   printed.
 
-**Where the proofs stop.** They begin once a line has been understood as an action, and end where
+**Where the proofs stop.** They begin where an action is handed to `Night.act`, and end where
 paragraphs are handed to `page.print`. They don't read English. What a creature "would do" is
 whatever `trials.react` says, and a sentence that said the wrong thing would still pass them.
 
@@ -65,8 +66,8 @@ On generated nights, played through the whole program and judged by the printed 
 For every creature, with every action and both states of the fire:
 - That the printed answer to each of the fifteen yes-or-no questions agrees with the description at
   dawn, that a count prints the right number, and that different outcomes read differently.
-- That the farewell says that it was fed, or frightened, just when an explanation above it does. This
-  goes by lists of phrases, and several actions together are only sampled.
+- That the farewell says that it was fed, or frightened, just when an explanation above it does.
+  This goes by lists of phrases, and several actions together are only sampled.
 - That the wording of an explanation suits the creature. They're searched for telltale phrases, such
   as "hopped" or "fears fire".
 
