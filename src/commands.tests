@@ -82,4 +82,13 @@ test "his isn't the plural of hi" {
   expect parse("what is his game") == :act(:ask(:open(:other)))
 }
 
+test "what comes later in a line doesn't take the first thing's place" {
+  expect parse("say hello and throw it a sock") == :act(:ask(:open(:name)))
+  expect parse("ask who's there, and then count its eyes") == :act(:ask(:open(:name)))
+  expect parse("Are you big? Do you climb?") == :act(:ask(:whether(:is_big)))
+  expect parse("look, and then throw the bacon") == :act(:deed(:look))
+  expect parse("shout, and then ask who's there?") == :act(:deed(:din))
+  expect parse("throw it something and sit on a rock") == :unclear(:no_scrap)
+}
+
 test "any line can be parsed" (line: Text) { _ = parse(line) }
