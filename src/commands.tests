@@ -1,4 +1,16 @@
-import ./trials { all_questions }
+import ./trials { all_actions, all_questions }
+
+pub fn line_for(action: Action) -> Text {
+  match action {
+    :count_eyes => "count"
+    :throw(scrap) => "throw {scrap.noun}"
+    :ask(question) => question.wording()
+    :deed(:shine) => "shine the flashlight"
+    :deed(:approach) => "go closer"
+    :deed(deed) => deed.name
+    :overhear(_) => panic("a noise can't be typed")
+  }
+}
 
 test "scraps are thrown, in the campers' own words" {
   expect parse("throw bacon") == :act(:throw(:bacon))
@@ -89,6 +101,15 @@ test "what comes later in a line doesn't take the first thing's place" {
   expect parse("look, and then throw the bacon") == :act(:deed(:look))
   expect parse("shout, and then ask who's there?") == :act(:deed(:din))
   expect parse("throw it something and sit on a rock") == :unclear(:no_scrap)
+}
+
+test "of any two actions in one line, the first is taken" {
+  first = each(all_actions())
+  for second in all_actions() {
+    for joint in [" and ", " then ", ", then ", ", and then ", ". ", "; "] {
+      expect parse(line_for(first) + joint + line_for(second)) == :act(first)
+    }
+  }
 }
 
 test "any line can be parsed" (line: Text) { _ = parse(line) }

@@ -1,4 +1,5 @@
 import server/scenarios { becomes_true, run_command, start_command }
+import ./commands { line_for }
 import ./creature { Creature }
 import ./fire { Fire }
 import ./noises { Noise }
@@ -66,18 +67,6 @@ test "friends take turns, and thinking doesn't use one up" with scenarios {
       "--- Midnight. The fire is high. Ann, what do you do? ---",
     ]
   })
-}
-
-fn line_for(action: Action) -> Text {
-  match action {
-    :count_eyes => "count"
-    :throw(scrap) => "throw {scrap.noun}"
-    :ask(question) => question.wording()
-    :deed(:shine) => "shine the flashlight"
-    :deed(:approach) => "go closer"
-    :deed(deed) => deed.name
-    :overhear(_) => panic("a noise can't be typed")
-  }
 }
 
 // The rest of these tests go by the printed page alone, as a suspicious player would.
