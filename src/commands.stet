@@ -2,7 +2,7 @@
 import ./asking
 import ./deeds { Deed }
 import ./scraps { Scrap }
-import ./sentence { Sentence }
+import ./sentence { Sentence, clauses }
 import ./trials { Action }
 
 // Only `act` takes an hour.
@@ -70,7 +70,7 @@ table scrap_phrases(scrap: Scrap) -> Text {
 }
 
 pub fn parse(line: Str) -> Command {
-  sentence = Sentence(without_interjection(line))
+  sentence = first_part(without_interjection(line))
   if wants_help(sentence) { return :help }
   if sentence.is_just("think, clues, recap, remember") { return :think }
   if sentence.is_just("quit, q, exit") { return :quit }
@@ -83,7 +83,7 @@ pub fn parse(line: Str) -> Command {
       return :act(:throw(named))
     }
 
-    return if is_question(line, sentence) { ask(sentence) } else { :unclear(:unknown) }
+    return if is_question(sentence) { ask(sentence) } else { :unclear(:unknown) }
   }
 
   if is_negated(sentence, verb) { return :unclear(:negative) }
@@ -95,21 +95,43 @@ pub fn parse(line: Str) -> Command {
     :throw => if scrap is some(named) { :act(:throw(named)) } else { :unclear(:no_scrap) }
     :count => :act(:count_eyes)
     :ask => ask(sentence)
-    :shout if is_question(line, sentence) => ask(sentence)
+    :shout if is_question(sentence) => ask(sentence)
     :shout => :act(:deed(:din))
     :flee => :unclear(:no_escape)
     :sleep => :sleep
   }
 }
 
-// "Wait, throw the bacon" doesn't mean to wait.
+// A line does one thing, so this leaves out all that follows once a second thing is begun.
+fn first_part(line: Str) -> Sentence {
+  var part = Sentence(""), has_verb = false, is_settled = false
+  for clause in clauses(line) {
+    verb = clause.first_named(verbs, verb_phrases)
+    is_new = if verb is some(:ask) { is_settled } else { verb is not none and has_verb }
+    if is_new or (has_verb and clause.find("then") == 0) { break }
+
+    part.append(clause)
+    if verb is some(named) {
+      has_verb = true
+      is_settled = is_settled or not may_lead_into_question(clause, named)
+    }
+  }
+
+  part
+}
+
+// "Hello, are you hungry?" and "shout, who's there?" are one question each.
+fn may_lead_into_question(clause: Sentence, verb: Verb) -> Bool {
+  if verb is not :ask | :shout { return false }
+  clause.has(asking.greetings)
+    or (not clause.has_question_mark and asking.question_in(clause) == :open(:other))
+}
+
+// "Wait, throw the bacon" doesn't mean to wait, but "wait, then throw the bacon" does.
 fn without_interjection(line: Str) -> Str {
   (first, some(rest)) = line.cut(',') else return line
-  if Sentence(first).is_just("wait, look, listen, hey") and not rest.is_blank() {
-    rest
-  } else {
-    line
-  }
+  is_followed = not rest.is_blank() and Sentence(rest).find("and, then") != 0
+  if Sentence(first).is_just("wait, look, listen, hey") and is_followed { rest } else { line }
 }
 
 // A question about what the campers can do is meant for the storyteller, and not for the creature.
@@ -120,8 +142,8 @@ fn wants_help(sentence: Sentence) -> Bool {
       and sentence.has("can i, can we, should i, should we, do i, do we"))
 }
 
-fn is_question(line: Str, sentence: Sentence) -> Bool {
-  line.contains("?") or sentence.has(verb_phrases(:ask)) or sentence.has("question")
+fn is_question(sentence: Sentence) -> Bool {
+  sentence.has_question_mark or sentence.has(verb_phrases(:ask)) or sentence.has("question")
 }
 
 fn ask(sentence: Sentence) -> Command {

@@ -112,4 +112,11 @@ test "of any two actions in one line, the first is taken" {
   }
 }
 
+test "one thing can be said in several clauses" {
+  expect parse(each("Hello? Are you hungry?", "are you cold and hungry", "shout, are you hungry?"))
+    == :act(:ask(:open(:hunger)))
+  expect parse(each("pick up a stone and throw it", "get up, then throw a stone"))
+    == :act(:throw(:stone))
+}
+
 test "any line can be parsed" (line: Text) { _ = parse(line) }

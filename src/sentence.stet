@@ -1,6 +1,6 @@
 // A typed line, with its case and punctuation taken out so that phrases can be found in it.
 
-pub type Sentence { words: List<Text> }
+pub type Sentence { words: List<Text>, pub readonly has_question_mark: Bool }
 
 pub fn Sentence.new(line: Str) -> Sentence {
   var plain = ""
@@ -12,7 +12,34 @@ pub fn Sentence.new(line: Str) -> Sentence {
     }
   }
 
-  Sentence { words: plain.words().map(word => copy word) }
+  Sentence { words: plain.words().map(word => copy word), has_question_mark: line.contains("?") }
+}
+
+// Splits a line at its punctuation, and before each "and" or "then".
+pub fn clauses(line: Str) -> List<Sentence> {
+  var found = List<Sentence>()
+  for piece in line.replace("?", "?.").split_in(ascii_set(",.;!")) {
+    whole = Sentence(piece)
+    var start = 0
+    for end in 1..=whole.words.size {
+      if end == whole.words.size or whole.words[end] is "and" | "then" {
+        found.push(whole.slice(start, end))
+        start = end
+      }
+    }
+  }
+
+  found
+}
+
+fn Sentence.slice(self, start: Int, end: Int) -> Sentence {
+  has_question_mark = @has_question_mark and end == @words.size
+  Sentence { words: copy @words[start..end], has_question_mark }
+}
+
+pub fn Sentence.append(edit self, clause: Sentence) {
+  @words.extend(clause.words)
+  @has_question_mark = @has_question_mark or clause.has_question_mark
 }
 
 pub fn Sentence.is_empty(self) -> Bool { @words.is_empty() }
