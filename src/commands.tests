@@ -119,4 +119,9 @@ test "one thing can be said in several clauses" {
     == :act(:throw(:stone))
 }
 
+test "talking about sleep doesn't end the night" {
+  line = each("I'm too scared to sleep", "pretend to sleep", "lull it to sleep", "Should we sleep?")
+  expect parse(line) != :sleep
+}
+
 test "any line can be parsed" (line: Text) { _ = parse(line) }
