@@ -124,4 +124,15 @@ test "talking about sleep doesn't end the night" {
   expect parse(line) != :sleep
 }
 
+// There's no going back from the end of the night, so it mustn't come from a guess.
+test "a line that's only partly understood never ends the night" (letters: List<u8>, place: u8) {
+  line = each("sleep", "we go to sleep", "let's go to bed", "wait for dawn", "quit")
+  expect parse(line) is :sleep | :quit
+
+  var words = line.words().map(word => copy word), unknown = "zz"
+  for letter in letters { unknown.push('a' + letter % 26) }
+  words.insert(Int(place) % (words.size + 1), unknown)
+  expect parse(words.join(" ")) is not :sleep | :quit
+}
+
 test "any line can be parsed" (line: Text) { _ = parse(line) }
