@@ -14,6 +14,7 @@ pub table Puzzle | reply: Str {
   negative       | "Very wise. But what do you do instead?"
   no_scrap       | "You have bacon, marshmallows, socks, spoons, embers, crusts and stones. Throw which?"
   no_escape      | "Out there? With that? You think better of it."
+  no_sleep       | "If you mean to give up the rest of the night, just type sleep."
   no_question    | "Go on, then. Type the question, just as you would shout it."
 }
 
@@ -98,7 +99,7 @@ pub fn parse(line: Str) -> Command {
     :shout if is_question(sentence) => ask(sentence)
     :shout => :act(:deed(:din))
     :flee => :unclear(:no_escape)
-    :sleep => :sleep
+    :sleep => if is_bedtime(sentence) { :sleep } else { :unclear(:no_sleep) }
   }
 }
 
@@ -141,6 +142,15 @@ fn wants_help(sentence: Sentence) -> Bool {
     or (sentence.find("what, how") == 0
       and sentence.has("can i, can we, should i, should we, do i, do we"))
 }
+
+// Sleep can't be undone, so every word has to agree that the campers mean to turn in.
+fn is_bedtime(sentence: Sentence) -> Bool {
+  not sentence.has_question_mark and sentence.without(bedtime_words).is_empty()
+}
+
+const bedtime_words =
+  "sleep, bed, i, im, ill, we, well, will, let, us, all, ok, okay, just, now, its, time, want, "
+    + "try, go, going, get, some, lie, down, back, to, in, the, tent, and, then, until, till, dawn, morning"
 
 fn is_question(sentence: Sentence) -> Bool {
   sentence.has_question_mark or sentence.has(verb_phrases(:ask)) or sentence.has("question")

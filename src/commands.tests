@@ -120,8 +120,11 @@ test "one thing can be said in several clauses" {
 }
 
 test "talking about sleep doesn't end the night" {
-  line = each("I'm too scared to sleep", "pretend to sleep", "lull it to sleep", "Should we sleep?")
-  expect parse(line) != :sleep
+  expect parse(each("I'm too scared to sleep", "pretend to sleep", "lull it to sleep"))
+    == :unclear(:no_sleep)
+  expect parse(each("Should we sleep?", "sleep!?")) == :unclear(:no_sleep)
+  expect parse(each("lie down and go to sleep", "it's time to sleep", "sleep till morning"))
+    == :sleep
 }
 
 // There's no going back from the end of the night, so it mustn't come from a guess.

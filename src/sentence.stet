@@ -20,6 +20,8 @@ pub fn clauses(line: Str) -> List<Sentence> {
   var found = List<Sentence>()
   for piece in line.replace("?", "?.").split_in(ascii_set(",.;!")) {
     whole = Sentence(piece)
+    if whole.is_empty() and whole.has_question_mark { found.push(whole) }  // As in "sleep!?"
+
     var start = 0
     for end in 1..=whole.words.size {
       if end == whole.words.size or whole.words[end] is "and" | "then" {
@@ -73,6 +75,13 @@ fn is_form_of(word: Str, singular: Str) -> Bool {
 
 pub fn Sentence.has(self, phrases: Str) -> Bool { @find(phrases) is not none }
 
+// Leaves out each of these words, which have commas between them.
+pub fn Sentence.without(self, words: Str) -> Sentence {
+  unwanted = words.split(',').map(word => word.trim())
+  kept = @words.filter(word => not unwanted.any(other => is_form_of(word, other)))
+  Sentence { words: kept, has_question_mark: @has_question_mark }
+}
+
 // Whether the sentence is one of these phrases, and nothing more.
 pub fn Sentence.is_just(self, phrases: Str) -> Bool {
   whole = @words.join(" ")
@@ -81,7 +90,7 @@ pub fn Sentence.is_just(self, phrases: Str) -> Bool {
 
 // Whether the sentence is one of these things, such as "socks" or "a sock", and nothing more.
 pub fn Sentence.is_about(self, things: Str) -> Bool {
-  named = @words.filter(word => word is not "a" | "an" | "the" | "some").join(" ")
+  named = @without("a, an, the, some").words.join(" ")
   things.split(',').any(thing => is_form_of(named, thing.trim()))
 }
 
