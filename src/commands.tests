@@ -138,4 +138,12 @@ test "a line that's only partly understood never ends the night" (letters: List<
   expect parse(words.join(" ")) is not :sleep | :quit
 }
 
+test "a question that mentions a deed is asked, and not acted out" {
+  expect parse(each("Could you come closer?", "Is that a log?", "Has it gone to sleep?"))
+    == :act(:ask(:open(:other)))
+  expect parse(each("Can it walk?", "You walk?")) == :act(:ask(:whether(:moves(:prowls))))
+  expect parse("scream \"who's there?\"") == :act(:ask(:open(:name)))
+  expect parse("Can I throw the bacon?") == :act(:throw(:bacon))
+}
+
 test "any line can be parsed" (line: Text) { _ = parse(line) }
