@@ -146,4 +146,14 @@ test "a question that mentions a deed is asked, and not acted out" {
   expect parse("Can I throw the bacon?") == :act(:throw(:bacon))
 }
 
+test "a question about the creature is asked, whatever deed it mentions" {
+  opener = each("can", "could", "will", "won't", "would", "did", "didn't", "does", "might", "must")
+  subject = each("you", "it", "he", "she", "they", "that thing", "the creature", "anyone")
+  for verb in verbs {
+    for phrase in verb_phrases(verb).split(',') {
+      expect parse("{opener} {subject} {phrase} the bacon?") is :act(:ask(_))
+    }
+  }
+}
+
 test "any line can be parsed" (line: Text) { _ = parse(line) }
