@@ -40,14 +40,14 @@ table verb_phrases(verb: Verb) -> Text {
   :throw           => "throw, toss, fling, lob, chuck, hurl, flick, feed, give, offer, hold out"
   :count           => "count"
   :ask             => "{question_openers}, {asking.greetings}, say, talk, speak, whisper, call, tell"
-  :shout           => "shout, yell, holler"
+  :shout           => "shout, yell, holler, scream, roar"
   :flee            => "run, flee, leave, escape, go home"
   :sleep           => "sleep, go to bed"
   :deed(:look)     => "look, peer, stare, watch, examine, inspect, squint"
   :deed(:listen)   => "listen, wait, do nothing, keep still, stay still, dont move, sit, freeze, be quiet"
   :deed(:sing)     => "sing, hum, whistle, song, lullaby, guitar"
-  :deed(:din)      => "bang, clap, scream, roar, din, scare, boo, shoo, go away, "
-    + "make noise, make a noise, make some noise"
+  :deed(:din)      =>
+    "bang, clap, din, scare, boo, shoo, go away, " + "make noise, make a noise, make some noise"
   :deed(:hide)     => "hide, into the tent, in the tent, run into the tent"
   :deed(:approach) => "approach, closer, walk, toward, go to it, reach, touch, pet, pat, hug"
   :deed(:shine)    => "shine, flashlight, torch, lantern, turn on the light"
@@ -78,7 +78,7 @@ pub fn parse(line: Str) -> Command {
   if sentence.is_just("dawn, wait for dawn, wait until dawn") { return :sleep }
 
   scrap = sentence.first_named(Scrap.all, scrap_phrases)
-  verb = sentence.first_named(verbs, verb_phrases) else {
+  verb = verb_in(sentence) else {
     // A bare "bacon" answers "Throw which?".
     if scrap is some(named) and sentence.is_about(scrap_phrases(named)) {
       return :act(:throw(named))
@@ -87,7 +87,7 @@ pub fn parse(line: Str) -> Command {
     return if is_question(sentence) { ask(sentence) } else { :unclear(:unknown) }
   }
 
-  if is_negated(sentence, verb) { return :unclear(:negative) }
+  if is_negated(sentence, verb) and not asks_about_creature(sentence) { return :unclear(:negative) }
   match verb {
     :deed(deed) => :act(:deed(deed))
     :throw if scrap is none and sentence.has("on the fire, onto the fire") => {
@@ -103,11 +103,33 @@ pub fn parse(line: Str) -> Command {
   }
 }
 
+fn verb_in(sentence: Sentence) -> Verb? {
+  if asks_about_creature(sentence) { :ask } else { sentence.first_named(verbs, verb_phrases) }
+}
+
+// "Can it sing" and "You sing?" are questions, but "Can we sing?" is something to do.
+fn asks_about_creature(sentence: Sentence) -> Bool {
+  if sentence.find(auxiliaries) == 0 and sentence.find("{creature_words}, the, there") == 1 {
+    return true
+  }
+
+  sentence.has_question_mark
+    and sentence.first_named(verbs, verb_phrases) is some(verb)
+    and sentence.until("{verb_phrases(verb)}, i, we").has(creature_words)
+}
+
+const auxiliaries =
+  "is, isnt, are, arent, was, wasnt, were, does, doesnt, did, didnt, has, hasnt, can, cant, "
+    + "could, couldnt, will, wont, would, wouldnt, should, might, must"
+
+const creature_words =
+  "you, it, its, he, she, they, that, this, those, creature, thing, anyone, anybody"
+
 // A line does one thing, so this leaves out all that follows once a second thing is begun.
 fn first_part(line: Str) -> Sentence {
   var part = Sentence(""), has_verb = false, is_settled = false
   for clause in clauses(line) {
-    verb = clause.first_named(verbs, verb_phrases)
+    verb = verb_in(clause)
     is_new = if verb is some(:ask) { is_settled } else { verb is not none and has_verb }
     if is_new or (has_verb and clause.find("then") == 0) { break }
 

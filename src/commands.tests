@@ -141,7 +141,8 @@ test "a line that's only partly understood never ends the night" (letters: List<
 test "a question that mentions a deed is asked, and not acted out" {
   expect parse(each("Could you come closer?", "Is that a log?", "Has it gone to sleep?"))
     == :act(:ask(:open(:other)))
-  expect parse(each("Can it walk?", "You walk?")) == :act(:ask(:whether(:moves(:prowls))))
+  expect parse(each("Can it walk", "You walk?", "So is it able to walk?"))
+    == :act(:ask(:whether(:moves(:prowls))))
   expect parse("scream \"who's there?\"") == :act(:ask(:open(:name)))
   expect parse("Can I throw the bacon?") == :act(:throw(:bacon))
 }

@@ -69,11 +69,14 @@ fn begins_with(words: [Text], phrase: [Str]) -> Bool {
 }
 
 fn is_form_of(word: Str, singular: Str) -> Bool {
-  // "His" would otherwise count as "hi", and spend the hour on a greeting.
-  word == singular or (word != "his" and word.strip_suffix("s") == singular)
+  // The shortest words have no plural, or "his" would count as "hi", and "is" as "I".
+  word == singular or (singular.size > 2 and word.strip_suffix("s") == singular)
 }
 
 pub fn Sentence.has(self, phrases: Str) -> Bool { @find(phrases) is not none }
+
+// Returns the words before the earliest of these phrases, or all the words if it has none of them.
+pub fn Sentence.until(self, phrases: Str) -> Sentence { @slice(0, @find(phrases) else @words.size) }
 
 // Leaves out each of these words, which have commas between them.
 pub fn Sentence.without(self, words: Str) -> Sentence {
