@@ -157,4 +157,14 @@ test "a question about the creature is asked, whatever deed it mentions" {
   }
 }
 
+test "what the campers refuse to do isn't done" {
+  line =
+    each("we shouldn't throw the bacon", "I can't look", "no more firewood", "I refuse to sing")
+  expect parse(line) == :unclear(:negative)
+  expect parse(each("throw no bacon", "throw anything but the bacon")) == :unclear(:no_scrap)
+  expect parse("say nothing") == :act(:deed(:listen))
+  expect parse(each("no, hide!", "oh no, hide!")) == :act(:deed(:hide))
+  expect parse("Can't you speak?") == :act(:ask(:open(:other)))
+}
+
 test "any line can be parsed" (line: Text) { _ = parse(line) }
