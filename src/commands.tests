@@ -167,4 +167,23 @@ test "what the campers refuse to do isn't done" {
   expect parse("Can't you speak?") == :act(:ask(:open(:other)))
 }
 
+test "no action is taken when the campers say that they won't take it" {
+  action = each(all_actions().filter(action => action is not :ask(_)))
+  line = line_for(action)
+  for will in ["do", "ca", "wo", "should", "must", "would", "could", "dare", "need", "sha"] {
+    expect parse("we {will}n't {line}") == :unclear(:negative)
+  }
+
+  for refusal in ["do not", "cannot", "never", "refuse to", "had better not", "have no wish to"] {
+    expect parse("we {refusal} {line}") == :unclear(:negative)
+  }
+}
+
+test "a scrap that the campers hold back is never thrown" {
+  scrap = each(Scrap.all)
+  for refusal in ["anything but", "anything except", "something, though not", "no more of"] {
+    expect parse("throw {refusal} {scrap.noun}") == :unclear(:no_scrap)
+  }
+}
+
 test "any line can be parsed" (line: Text) { _ = parse(line) }
