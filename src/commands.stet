@@ -44,7 +44,8 @@ table verb_phrases(verb: Verb) -> Text {
   :flee            => "run, flee, leave, escape, go home"
   :sleep           => "sleep, go to bed"
   :deed(:look)     => "look, peer, stare, watch, examine, inspect, squint"
-  :deed(:listen)   => "listen, wait, do nothing, keep still, stay still, dont move, sit, freeze, be quiet"
+  :deed(:listen)   => "listen, wait, sit, freeze, be quiet, keep still, stay still, "
+    + "do nothing, say nothing, dont move, do not move"
   :deed(:sing)     => "sing, hum, whistle, song, lullaby, guitar"
   :deed(:din)      =>
     "bang, clap, din, scare, boo, shoo, go away, " + "make noise, make a noise, make some noise"
@@ -77,7 +78,7 @@ pub fn parse(line: Str) -> Command {
   if sentence.is_just("quit, q, exit") { return :quit }
   if sentence.is_just("dawn, wait for dawn, wait until dawn") { return :sleep }
 
-  scrap = sentence.first_named(Scrap.all, scrap_phrases)
+  scrap = sentence.until("no, not, but, except").first_named(Scrap.all, scrap_phrases)
   verb = verb_in(sentence) else {
     // A bare "bacon" answers "Throw which?".
     if scrap is some(named) and sentence.is_about(scrap_phrases(named)) {
@@ -154,7 +155,11 @@ fn may_lead_into_question(clause: Sentence, verb: Verb) -> Bool {
 fn without_interjection(line: Str) -> Str {
   (first, some(rest)) = line.cut(',') else return line
   is_followed = not rest.is_blank() and Sentence(rest).find("and, then") != 0
-  if Sentence(first).is_just("wait, look, listen, hey") and is_followed { rest } else { line }
+  if Sentence(first).is_just("wait, look, listen, hey, no, oh no") and is_followed {
+    rest
+  } else {
+    line
+  }
 }
 
 // A question about what the campers can do is meant for the storyteller, and not for the creature.
@@ -188,7 +193,11 @@ fn ask(sentence: Sentence) -> Command {
 }
 
 fn is_negated(sentence: Sentence, verb: Verb) -> Bool {
-  sentence.find("dont, not, never, wont, nobody, stop") is some(at)
+  sentence.find(refusals) is some(at)
     and sentence.find(verb_phrases(verb)) is some(verb_at)
     and at < verb_at
 }
+
+const refusals =
+  "no, not, never, nobody, stop, refuse, dont, wont, cant, cannot, shant, shouldnt, mustnt, "
+    + "wouldnt, couldnt, darent, neednt"
