@@ -186,4 +186,16 @@ test "a scrap that the campers hold back is never thrown" {
   }
 }
 
+test "a question isn't mixed up with who it's shouted at" {
+  expect parse(each("ask the eyes what they want", "What do the eyes want?"))
+    == :act(:ask(:open(:purpose)))
+  expect parse(each("shout at the eyes: who's there?", "say hello to the eyes"))
+    == :act(:ask(:open(:name)))
+  expect parse("talk to the eyes") == :act(:ask(:open(:other)))
+  expect parse("shout into the dark, are you afraid of fire?")
+    == :act(:ask(:whether(:fears(:fire))))
+  expect parse(each("ask the eyes how many eyes it has", "What color are the eyes?"))
+    == :act(:count_eyes)
+}
+
 test "any line can be parsed" (line: Text) { _ = parse(line) }
