@@ -198,4 +198,15 @@ test "a question isn't mixed up with who it's shouted at" {
     == :act(:count_eyes)
 }
 
+test "every question means the same, wherever it's aimed" {
+  question = each(all_questions())
+  for speech in ["ask", "shout at", "call to", "whisper into", "yell across"] {
+    for target in ["the eyes", "the dark", "the fire", "the big shape", "the thing in the trees"] {
+      for pause in [" ", ", ", ": "] {
+        expect parse("{speech} {target}{pause}{question.wording()}") == :act(:ask(question))
+      }
+    }
+  }
+}
+
 test "any line can be parsed" (line: Text) { _ = parse(line) }
