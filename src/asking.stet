@@ -25,8 +25,28 @@ table fear_phrases(fear: Fear) -> Text {
   :solitude => "alone, lonely, loneliness, solitude"
 }
 
+pub const question_starts =
+  "who, what, why, where, when, which, how, if, whether, about, are, is, do, does, you, your, their"
+
+// In "shout into the dark, are you afraid of fire?", the dark is no part of the question.
+fn words_spoken(sentence: Sentence) -> Sentence {
+  if sentence.until(question_starts).has("{speaking}, {shouting}") {
+    sentence.starting_at(question_starts)
+  } else {
+    sentence
+  }
+}
+
+// "The eyes" is also the story's name for the creature, as in "What do the eyes want?".
+pub fn is_about_eyes(sentence: Sentence) -> Bool {
+  spoken = words_spoken(sentence)
+  if not spoken.has("the eye") { return spoken.has("eye") }
+  spoken.has(question_starts) and question_in(sentence) == :open(:other)
+}
+
 // The order matters: "will you eat us" is about harm, and "afraid of being alone" about a fear.
-pub fn question_in(sentence: Sentence) -> Question {
+pub fn question_in(typed: Sentence) -> Question {
+  sentence = words_spoken(typed)
   fear = sentence.first_named(Fear.all, fear_phrases)
   if sentence.has("afraid, scared, scare, fear, frightened, frighten, hate, lonely") {
     return if fear is some(named) { :whether(:fears(named)) } else { :open(:fright) }
@@ -53,7 +73,7 @@ pub fn question_in(sentence: Sentence) -> Question {
   if sentence.has("want, why, need, doing") { return :open(:purpose) }
   if sentence.has("who, whos, name, what are you, what is it, what it is, anyone, anybody")
       or sentence.has("what is that, whats that, whats there, are you a, are you an")
-      or sentence.has(greetings) {
+      or typed.has(greetings) {
     return :open(:name)
   }
 
@@ -61,3 +81,5 @@ pub fn question_in(sentence: Sentence) -> Question {
 }
 
 pub const greetings = "hello, hi, hey, hullo, greet, good evening"
+pub const speaking = "ask, say, talk, speak, whisper, call, tell"
+pub const shouting = "shout, yell, holler, scream, roar"

@@ -39,8 +39,8 @@ const verbs: List<Verb> =
 table verb_phrases(verb: Verb) -> Text {
   :throw           => "throw, toss, fling, lob, chuck, hurl, flick, feed, give, offer, hold out"
   :count           => "count"
-  :ask             => "{question_openers}, {asking.greetings}, say, talk, speak, whisper, call, tell"
-  :shout           => "shout, yell, holler, scream, roar"
+  :ask             => "{question_openers}, {asking.greetings}, {asking.speaking}"
+  :shout           => asking.shouting
   :flee            => "run, flee, leave, escape, go home"
   :sleep           => "sleep, go to bed"
   :deed(:look)     => "look, peer, stare, watch, examine, inspect, squint"
@@ -48,7 +48,7 @@ table verb_phrases(verb: Verb) -> Text {
     + "do nothing, say nothing, dont move, do not move"
   :deed(:sing)     => "sing, hum, whistle, song, lullaby, guitar"
   :deed(:din)      =>
-    "bang, clap, din, scare, boo, shoo, go away, " + "make noise, make a noise, make some noise"
+    "bang, clap, din, scare, boo, shoo, go away, make noise, make a noise, make some noise"
   :deed(:hide)     => "hide, into the tent, in the tent, run into the tent"
   :deed(:approach) => "approach, closer, walk, toward, go to it, reach, touch, pet, pat, hug"
   :deed(:shine)    => "shine, flashlight, torch, lantern, turn on the light"
@@ -57,9 +57,8 @@ table verb_phrases(verb: Verb) -> Text {
   :deed(:bank)     => "bank, douse, smother, dim, extinguish, put out, fire out, fire down, fire die"
 }
 
-const question_openers =
-  "ask, who, whos, what, whats, why, where, how, are you, arent you, do you, "
-    + "dont you, can you, will you, would you, have you, did you, is it, does it, is there, are there"
+const question_openers = "who, whos, what, whats, why, where, how, are you, arent you, do you, "
+  + "dont you, can you, will you, would you, have you, did you, is it, does it, is there, are there"
 
 table scrap_phrases(scrap: Scrap) -> Text {
   :bacon       => asking.food_phrases(:meat)
@@ -147,8 +146,8 @@ fn first_part(line: Str) -> Sentence {
 // "Hello, are you hungry?" and "shout, who's there?" are one question each.
 fn may_lead_into_question(clause: Sentence, verb: Verb) -> Bool {
   if verb is not :ask | :shout { return false }
-  clause.has(asking.greetings)
-    or (not clause.has_question_mark and asking.question_in(clause) == :open(:other))
+  has_topic = clause.has(asking.question_starts) and asking.question_in(clause) != :open(:other)
+  clause.has(asking.greetings) or not (has_topic or clause.has_question_mark)
 }
 
 // "Wait, throw the bacon" doesn't mean to wait, but "wait, then throw the bacon" does.
@@ -184,8 +183,10 @@ fn is_question(sentence: Sentence) -> Bool {
 }
 
 fn ask(sentence: Sentence) -> Command {
-  if sentence.has("eye") { return :act(:count_eyes) }
-  if sentence.is_just("ask, ask it, ask a question, ask it a question, shout a question") {
+  if asking.is_about_eyes(sentence) { return :act(:count_eyes) }
+  if sentence.is_just(
+    "ask, ask it, ask the eyes, ask a question, ask it a question, shout a question"
+  ) {
     return :unclear(:no_question)
   }
 

@@ -78,6 +78,11 @@ pub fn Sentence.has(self, phrases: Str) -> Bool { @find(phrases) is not none }
 // Returns the words before the earliest of these phrases, or all the words if it has none of them.
 pub fn Sentence.until(self, phrases: Str) -> Sentence { @slice(0, @find(phrases) else @words.size) }
 
+// Returns the earliest of these phrases and the words after it, or all the words if it has none.
+pub fn Sentence.starting_at(self, phrases: Str) -> Sentence {
+  @slice(@find(phrases) else 0, @words.size)
+}
+
 // Leaves out each of these words, which have commas between them.
 pub fn Sentence.without(self, words: Str) -> Sentence {
   unwanted = words.split(',').map(word => word.trim())
