@@ -209,4 +209,14 @@ test "every question means the same, wherever it's aimed" {
   }
 }
 
+test "a scrap of bacon is bacon" {
+  expect parse(each("throw a scrap of bacon", "toss it the leftover bacon")) == :act(:throw(:bacon))
+  expect parse(each("throw a shiny stone", "put down the marshmallow and throw a stone"))
+    == :act(:throw(:stone))
+  expect parse("throw a sweet at the rock") == :act(:throw(:marshmallow))
+  expect parse("throw something shiny") == :act(:throw(:spoon))
+  expect parse("throw something at the rock") == :unclear(:no_scrap)
+  expect parse("Would you like a burning marshmallow?") == :act(:ask(:whether(:eats(:sweets))))
+}
+
 test "any line can be parsed" (line: Text) { _ = parse(line) }
