@@ -219,4 +219,18 @@ test "a scrap of bacon is bacon" {
   expect parse("Would you like a burning marshmallow?") == :act(:ask(:whether(:eats(:sweets))))
 }
 
+test "the scrap that's named is thrown, whatever other scraps are mentioned around it" {
+  scrap = each(Scrap.all)
+  thrown = Command.act(:throw(scrap))
+  for kind in ["scrap of", "crumb of", "leftover", "shiny", "burning", "sweet", "tin", "wool"] {
+    expect parse("throw a {kind} {scrap.name}") == thrown
+  }
+
+  for other in Scrap.all {
+    expect parse("put down {other.noun} and throw {scrap.noun}") == thrown
+    expect parse("throw {scrap.noun} at {other.noun}") == thrown
+    expect parse("pick up {scrap.noun} and throw it at {other.noun}") == thrown
+  }
+}
+
 test "any line can be parsed" (line: Text) { _ = parse(line) }
