@@ -11,6 +11,12 @@ pub table food_phrases(appetite: Appetite) -> Text {
   :embers => "ember, coal, cinder, brand, burning"
 }
 
+// A vague word counts only if nothing else is named, so that a shiny stone isn't a spoon.
+pub fn thing_in<T: Copy>(sentence: Sentence, things: [T], phrases: fn(T) -> Text) -> T? {
+  vague = "scrap, food, crumb, leftover, sweet, wool, tin, metal, shiny, burning"
+  sentence.without(vague).first_named(things, phrases) else sentence.first_named(things, phrases)
+}
+
 table gait_phrases(gait: Gait) -> Text {
   :prowls   => "prowl, prowling, walk, stalk, paw, leg"
   :hops     => "hop, hopping, jump, leap, bounce"
@@ -57,7 +63,7 @@ pub fn question_in(typed: Sentence) -> Question {
     return :open(:harm)
   }
 
-  if sentence.first_named(Appetite.all, food_phrases) is some(appetite) {
+  if thing_in(sentence, Appetite.all, food_phrases) is some(appetite) {
     return :whether(:eats(appetite))
   }
 

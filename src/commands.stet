@@ -77,7 +77,7 @@ pub fn parse(line: Str) -> Command {
   if sentence.is_just("quit, q, exit") { return :quit }
   if sentence.is_just("dawn, wait for dawn, wait until dawn") { return :sleep }
 
-  scrap = sentence.until("no, not, but, except").first_named(Scrap.all, scrap_phrases)
+  scrap = scrap_in(sentence)
   verb = verb_in(sentence) else {
     // A bare "bacon" answers "Throw which?".
     if scrap is some(named) and sentence.is_about(scrap_phrases(named)) {
@@ -124,6 +124,16 @@ const auxiliaries =
 
 const creature_words =
   "you, it, its, he, she, they, that, this, those, creature, thing, anyone, anybody"
+
+// It's named after the verb, or else before, as in "pick up a stone and throw it". It isn't what
+// the campers aim at, or what they hold back.
+fn scrap_in(sentence: Sentence) -> Scrap? {
+  throws = verb_phrases(:throw)
+  held_back = "no, not, but, except"
+  thrown = sentence.starting_at(throws).until("at a, at an, at the, {held_back}")
+  asking.thing_in(thrown, Scrap.all, scrap_phrases)
+    else asking.thing_in(sentence.until("{throws}, {held_back}"), Scrap.all, scrap_phrases)
+}
 
 // A line does one thing, so this leaves out all that follows once a second thing is begun.
 fn first_part(line: Str) -> Sentence {
