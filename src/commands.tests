@@ -233,4 +233,14 @@ test "the scrap that's named is thrown, whatever other scraps are mentioned arou
   }
 }
 
+test "the campers aren't made to do the opposite of what they said" {
+  expect parse(each("walk away", "walk back to the road")) == :unclear(:no_escape)
+  expect parse(each("look away", "turn off the flashlight", "take a log off the fire"))
+    == :unclear(:negative)
+  expect parse("put out some bacon") == :act(:throw(:bacon))
+  expect parse(each("throw coal on the fire", "throw wood in the fire")) == :act(:deed(:stoke))
+  expect parse(each("dim the flashlight", "put out the torch")) is :unclear(_)
+  expect parse(each("put out the fire", "put it out", "dim the fire")) == :act(:deed(:bank))
+}
+
 test "any line can be parsed" (line: Text) { _ = parse(line) }
