@@ -243,4 +243,29 @@ test "the campers aren't made to do the opposite of what they said" {
   expect parse(each("put out the fire", "put it out", "dim the fire")) == :act(:deed(:bank))
 }
 
+test "however the campers draw back, they aren't taken closer, and no hour is spent" {
+  deed = each(Deed.approach, :look, :shine)
+  for phrase in verb_phrases(:deed(deed)).split(',') {
+    expect parse("{phrase} away") is :unclear(_)
+  }
+}
+
+test "what's meant for the fire doesn't reach the creature, nor the other way around" {
+  scrap = each(Scrap.all)
+  for phrase in verb_phrases(:throw).split(',') {
+    expect parse("{phrase} {scrap.noun}") == :act(:throw(scrap))
+    for place in ["on", "onto", "in", "into"] {
+      for fire in ["fire", "campfire", "flames"] {
+        expect parse("{phrase} {scrap.noun} {place} the {fire}") is not :act(:throw(_))
+      }
+    }
+  }
+
+  for phrase in verb_phrases(:deed(:bank))
+      .split(',')
+      .filter(phrase => not phrase.contains("fire")) {
+    expect parse("{phrase} the flashlight") is :unclear(_)
+  }
+}
+
 test "any line can be parsed" (line: Text) { _ = parse(line) }
