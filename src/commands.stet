@@ -54,7 +54,7 @@ table verb_phrases(verb: Verb) -> Text {
   :deed(:shine)    => "shine, flashlight, torch, lantern, turn on the light"
   :deed(:stoke)    => "stoke, feed the fire, feed fire, build, poke the fire, relight, "
     + "add wood, more wood, wood on, firewood, log"
-  :deed(:bank)     => "bank, douse, smother, dim, extinguish, put out, fire out, fire down, fire die"
+  :deed(:bank)     => "bank, douse, smother, dim, extinguish, put out, put it out, fire out, fire down, fire die"
 }
 
 const question_openers = "who, whos, what, whats, why, where, how, are you, arent you, do you, "
@@ -89,10 +89,17 @@ pub fn parse(line: Str) -> Command {
 
   if is_negated(sentence, verb) and not asks_about_creature(sentence) { return :unclear(:negative) }
   match verb {
-    :deed(deed) => :act(:deed(deed))
-    :throw if scrap is none and sentence.has("on the fire, onto the fire") => {
-      :act(:deed(if sentence.has("water, sand, dirt, earth") { :bank } else { :stoke }))
+    :deed(deed) if is_reversed(sentence, deed) =>
+      :unclear(if deed == :approach { :no_escape } else { :negative })
+    :deed(:bank) if not is_about_fire(sentence) => {
+      if scrap is some(named) and sentence.has("put out") {
+        :act(:throw(named))
+      } else {
+        :unclear(:unknown)
+      }
     }
+    :deed(deed) => :act(:deed(deed))
+    :throw if is_thrown_on_fire(sentence) => throw_on_fire(sentence, scrap)
     :throw => if scrap is some(named) { :act(:throw(named)) } else { :unclear(:no_scrap) }
     :count => :act(:count_eyes)
     :ask => ask(sentence)
@@ -130,9 +137,39 @@ const creature_words =
 fn scrap_in(sentence: Sentence) -> Scrap? {
   throws = verb_phrases(:throw)
   held_back = "no, not, but, except"
-  thrown = sentence.starting_at(throws).until("at a, at an, at the, {held_back}")
+  thrown = sentence.starting_at(throws).until("and, at a, at an, at the, {held_back}")
   asking.thing_in(thrown, Scrap.all, scrap_phrases)
     else asking.thing_in(sentence.until("{throws}, {held_back}"), Scrap.all, scrap_phrases)
+}
+
+// "Walk away" isn't a step closer, though "shine a light to scare it away" does shine one.
+fn is_reversed(sentence: Sentence, deed: Deed) -> Bool {
+  is_away = sentence.has("away") and not sentence.has("scare it, drive it, chase it, goes away")
+  match deed {
+    :approach => is_away or sentence.has("walk back, walk off, home")
+    :look => is_away
+    :shine => is_away or sentence.has("off, put down")
+    :stoke => sentence.has("off the fire, out of the fire")
+    :listen | :sing | :din | :hide | :bank => false
+  }
+}
+
+const fire_words = "fire, campfire, flame"
+
+// Other things can be dimmed or put out too.
+fn is_about_fire(sentence: Sentence) -> Bool {
+  sentence.has("{fire_words}, ember, coal")
+    or sentence.without("it, and").is_just(verb_phrases(:deed(:bank)))
+}
+
+fn is_thrown_on_fire(sentence: Sentence) -> Bool {
+  aim = sentence.starting_at(verb_phrases(:throw)).without("the, our")
+  fire_words.split(',').any(fire => aim.has("on {fire}, onto {fire}, in {fire}, into {fire}"))
+}
+
+fn throw_on_fire(sentence: Sentence, scrap: Scrap?) -> Command {
+  if sentence.has("water, sand, dirt, earth") { return :act(:deed(:bank)) }
+  if scrap is none | some(:ember) { :act(:deed(:stoke)) } else { :unclear(:unknown) }
 }
 
 // A line does one thing, so this leaves out all that follows once a second thing is begun.

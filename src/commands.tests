@@ -239,6 +239,7 @@ test "the campers aren't made to do the opposite of what they said" {
     == :unclear(:negative)
   expect parse("put out some bacon") == :act(:throw(:bacon))
   expect parse(each("throw coal on the fire", "throw wood in the fire")) == :act(:deed(:stoke))
+  expect parse("throw a log on the fire and toast a marshmallow") == :act(:deed(:stoke))
   expect parse(each("dim the flashlight", "put out the torch")) is :unclear(_)
   expect parse(each("put out the fire", "put it out", "dim the fire")) == :act(:deed(:bank))
 }
