@@ -32,7 +32,8 @@ table fear_phrases(fear: Fear) -> Text {
 }
 
 pub const question_starts =
-  "who, what, why, where, when, which, how, if, whether, about, are, is, do, does, you, your, their"
+  "who, what, why, where, when, which, how, if, whether, about, your, their, "
+    + "are, is, do, does, did, can, could, will, would"
 
 // In "shout into the dark, are you afraid of fire?", the dark is no part of the question.
 fn words_spoken(sentence: Sentence) -> Sentence {

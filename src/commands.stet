@@ -116,7 +116,7 @@ fn verb_in(sentence: Sentence) -> Verb? {
 
 // "Can it sing" and "You sing?" are questions, but "Can we sing?" is something to do.
 fn asks_about_creature(sentence: Sentence) -> Bool {
-  if sentence.find(auxiliaries) == 0 and sentence.find("{creature_words}, the, there") == 1 {
+  if sentence.find(auxiliaries) == 0 and sentence.find("{creature_words}, there") == 1 {
     return true
   }
 
@@ -129,8 +129,7 @@ const auxiliaries =
   "is, isnt, are, arent, was, wasnt, were, does, doesnt, did, didnt, has, hasnt, can, cant, "
     + "could, couldnt, will, wont, would, wouldnt, should, might, must"
 
-const creature_words =
-  "you, it, its, he, she, they, that, this, those, creature, thing, anyone, anybody"
+const creature_words = "you, it, its, he, she, they, that, this, those, the creature, the thing, the eye, anyone, anybody"
 
 // It's named after the verb, or else before, as in "pick up a stone and throw it". It isn't what
 // the campers aim at, or what they hold back.
@@ -148,7 +147,7 @@ fn is_reversed(sentence: Sentence, deed: Deed) -> Bool {
   match deed {
     :approach => is_away or sentence.has("walk back, walk off, home")
     :look => is_away
-    :shine => is_away or sentence.has("off, put down")
+    :shine => is_away or sentence.has("turn off, switch off, flashlight off, torch off")
     :stoke => sentence.has("off the fire, out of the fire")
     :listen | :sing | :din | :hide | :bank => false
   }
@@ -158,7 +157,7 @@ const fire_words = "fire, campfire, flame"
 
 // Other things can be dimmed or put out too.
 fn is_about_fire(sentence: Sentence) -> Bool {
-  sentence.has("{fire_words}, ember, coal")
+  sentence.has("{fire_words}, ember, coal, water")
     or sentence.without("it, and").is_just(verb_phrases(:deed(:bank)))
 }
 

@@ -269,4 +269,12 @@ test "what's meant for the fire doesn't reach the creature, nor the other way ar
   }
 }
 
+test "a word that usually changes a line's meaning doesn't always" {
+  expect parse("say we won't hurt you") == :act(:ask(:open(:harm)))
+  expect parse("douse it with water") == :act(:deed(:bank))
+  expect parse(each("take off my hat and shine the torch", "shine the torch to scare it away"))
+    == :act(:deed(:shine))
+  expect parse("is the fire low") == :unclear(:unknown)
+}
+
 test "any line can be parsed" (line: Text) { _ = parse(line) }
