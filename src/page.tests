@@ -15,3 +15,7 @@ test "any line can be wrapped, and none of it is lost" (line: Text) {
   long = line.repeat(20)
   expect rows(long).join("").words().list().join("") == long.words().list().join("")
 }
+
+test "a line that's indented past the edge of the page is still wrapped to fit" {
+  expect rows(" ".repeat(100) + "a b").all(row => row.size <= 78)
+}
