@@ -19,3 +19,10 @@ test "any line can be wrapped, and none of it is lost" (line: Text) {
 test "a line that's indented past the edge of the page is still wrapped to fit" {
   expect rows(" ".repeat(100) + "a b").all(row => row.size <= 78)
 }
+
+test "no indent takes a row past the width, or loses a word" (indent: u8, word_count: u8) {
+  words = List.filled_by(Int(word_count), at => "{at}")
+  wrapped = rows(" ".repeat(Int(indent)) + words.join(" "))
+  expect wrapped.all(row => row.size <= 78)
+  expect wrapped.map(row => copy row.trim()).join(" ") == words.join(" ")
+}
