@@ -13,10 +13,11 @@ pub fn print(paragraphs: [Text]) {
   }
 }
 
-// A line that fits is left as it is, to keep pictures and columns. Any other keeps its indent.
+// A line that fits is left as it is, to keep pictures and columns. Any other keeps its indent,
+// up to half of the page.
 fn rows(line: Str) -> List<Text> {
   if line.char_count() <= width { return [line] }
-  indent = line.size - line.trim_start().size
+  indent = min(line.size - line.trim_start().size, width / 2)
   wrapping
     .at_spaces(line, F64(width - indent), word => F64(word.char_count()))
     .map(row => " ".repeat(indent) + row)

@@ -18,6 +18,7 @@ test "any line can be wrapped, and none of it is lost" (line: Text) {
 
 test "a line that's indented past the edge of the page is still wrapped to fit" {
   expect rows(" ".repeat(100) + "a b").all(row => row.size <= 78)
+  expect rows("\n".repeat(100_000)).all(row => row.size <= 78)
 }
 
 test "no indent takes a row past the width, or loses a word" (indent: u8, word_count: u8) {
