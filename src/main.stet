@@ -32,7 +32,11 @@ fn play(seed: u64, names: [Text]) {
 
   // What the night has to say is printed.
   claim after Night.act(_, _) returned story { page.print(story) called }
+  claim after Night.think(_) returned thoughts { page.print(thoughts) called }
   claim after Night.end(_) returned story { page.print(story) called }
+
+  // Dawn always comes, unless the campers quit or their input can't be read.
+  claim if succeeds { Night.end called or last commands.parse returned :quit }
 
   var camp = Night.new(seed), input = io.stdin()
   page.print(night.opening)

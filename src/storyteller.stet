@@ -11,7 +11,7 @@ pub data Clue { hour: Hour, trial: Trial, sign: Sign }
 
 pub fn Clue.recap(self) -> Text {
   claim result.starts_with("{@hour.label}, by a {@trial.fire.name} fire.")
-  claim result.ends_with(@sign.text())
+  claim result.contains(@trial.action.recap()) and result.ends_with(@sign.text())
 
   "{@hour.label}, by a {@trial.fire.name} fire. {@trial.action.recap()} {@sign.text()}"
 }
