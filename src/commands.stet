@@ -91,13 +91,7 @@ pub fn parse(line: Str) -> Command {
   match verb {
     :deed(deed) if is_reversed(sentence, deed) =>
       :unclear(if deed == :approach { :no_escape } else { :negative })
-    :deed(:bank) if not is_about_fire(sentence) => {
-      if scrap is some(named) and sentence.has("put out") {
-        :act(:throw(named))
-      } else {
-        :unclear(:unknown)
-      }
-    }
+    :deed(:bank) if not is_about_fire(sentence) => put_out_as_bait(sentence, scrap)
     :deed(deed) => :act(:deed(deed))
     :throw if is_thrown_on_fire(sentence) => throw_on_fire(sentence, scrap)
     :throw => if scrap is some(named) { :act(:throw(named)) } else { :unclear(:no_scrap) }
@@ -129,7 +123,8 @@ const auxiliaries =
   "is, isnt, are, arent, was, wasnt, were, does, doesnt, did, didnt, has, hasnt, can, cant, "
     + "could, couldnt, will, wont, would, wouldnt, should, might, must"
 
-const creature_words = "you, it, its, he, she, they, that, this, those, the creature, the thing, the eye, anyone, anybody"
+const creature_words = "you, it, its, he, she, they, that, this, those, anyone, anybody, "
+  + "the creature, the thing, the eye"
 
 // It's named after the verb, or else before, as in "pick up a stone and throw it". It isn't what
 // the campers aim at, or what they hold back.
@@ -159,6 +154,11 @@ const fire_words = "fire, campfire, flame"
 fn is_about_fire(sentence: Sentence) -> Bool {
   sentence.has("{fire_words}, ember, coal, water")
     or sentence.without("it, and").is_just(verb_phrases(:deed(:bank)))
+}
+
+fn put_out_as_bait(sentence: Sentence, scrap: Scrap?) -> Command {
+  if scrap is some(named) and sentence.has("put out") { return :act(:throw(named)) }
+  :unclear(:unknown)
 }
 
 fn is_thrown_on_fire(sentence: Sentence) -> Bool {
@@ -222,7 +222,8 @@ fn is_bedtime(sentence: Sentence) -> Bool {
 
 const bedtime_words =
   "sleep, bed, i, im, ill, we, well, will, let, us, all, ok, okay, just, now, its, time, want, "
-    + "try, go, going, get, some, lie, down, back, to, in, the, tent, and, then, until, till, dawn, morning"
+    + "try, go, going, get, some, lie, down, back, to, in, the, tent, and, then, "
+    + "until, till, dawn, morning"
 
 fn is_question(sentence: Sentence) -> Bool {
   sentence.has_question_mark or sentence.has(verb_phrases(:ask)) or sentence.has("question")
@@ -230,11 +231,8 @@ fn is_question(sentence: Sentence) -> Bool {
 
 fn ask(sentence: Sentence) -> Command {
   if asking.is_about_eyes(sentence) { return :act(:count_eyes) }
-  if sentence.is_just(
-    "ask, ask it, ask the eyes, ask a question, ask it a question, shout a question"
-  ) {
-    return :unclear(:no_question)
-  }
+  unfinished = "ask, ask it, ask the eyes, ask a question, ask it a question, shout a question"
+  if sentence.is_just(unfinished) { return :unclear(:no_question) }
 
   :act(:ask(asking.question_in(sentence)))
 }

@@ -1,4 +1,5 @@
-// A typed line, with its case and punctuation taken out so that phrases can be found in it.
+// A typed line or a part of one, with its case and punctuation taken out so that phrases can be
+// found in it.
 
 pub type Sentence { words: List<Text>, pub readonly has_question_mark: Bool }
 
