@@ -3,9 +3,21 @@
 ## Open questions about the spec
 - **Must every scrap and question rule something out?** It can't when all the creatures that are
   left would do the same thing, as on a repeat. So a test rules out exactly those that would have
-  done something else, and the storyteller paces itself so that there are usually some.
+  done something else. With eight different scraps and questions in a night, about one in ten rules
+  out nothing at 1 am, and half do at 5 am. The hour is still spent. It could be given back instead.
 - **Is relief promised, or only possible?** It's taken as promised: the creature at dawn is never
-  one that would eat a camper.
+  one that would eat a camper. Yet the tally and `think` count such creatures for as long as they
+  fit, so they offer some that dawn can't bring. They could be left out, or allowed at dawn.
+- **May a night open calmly?** When the storyteller can't afford an eerie outcome before midnight,
+  it chooses between calm and dire by chance. So a first marshmallow, sock, spoon, ember or stone
+  gets a calm answer about half the time. It could prefer dire, which leaves less to build toward.
+- **May a first guess always be wrong?** To keep enough creatures, the storyteller always answers no
+  to a 10 pm guess at the creature's food, gait or fear. A yes would leave the night less to decide.
+- **Should an unsure reading be confirmed?** A line is read by its keywords, and acted on at once.
+  So "build a trap" feeds the fire, "count the marshmallows" counts the eyes, and "Pat throws the
+  bacon" goes closer. The storyteller could ask first whenever a line has words that it doesn't know.
+- **What about more than eight friends?** A night has eight turns, so a ninth friend never gets one,
+  and isn't told. The extra names could be refused, or share turns.
 - **What are a test's "conditions"?** Only whether the fire is high or low, which every prompt shows.
 
 ## Rules that must always hold
@@ -18,19 +30,27 @@
 
 ## Other rules
 - A night is eight actions, of an hour each. A line that isn't understood takes no time.
-- The fire burns low three hours after it was last fed, or at once when it's banked. An action is
-  judged by the fire as the prompt showed it, and that hour's noise is recalled under the same fire.
-- Harmless means that it doesn't eat meat, or is the size of a teapot. Dangerous creatures stay in
-  the count of suspects, and in `think`, for as long as they fit.
+- The fire is high for the first three actions, and for the three after it's fed. Banking makes it
+  low at once. An action is judged by the fire as the prompt showed it, and that hour's noise is
+  recalled under the same fire.
+- Harmless means that it doesn't eat meat, or is the size of a teapot.
 - The storyteller aims for eerie outcomes until midnight, dire ones until 3 am, and then calm ones.
   It gives up the mood sooner than leave itself too few creatures.
 - A noise comes unasked after the actions at 10 pm, 1 am and 4 am. It rules nothing out.
 - A count of the eyes is always exact.
 - The creature can't speak. It knocks a true yes or no to a question about its size, food, gait or
-  fear, and the question is narrated as it was understood. Any question about eyes is a count. All
-  remarks and questions that the storyteller has no topic for are one and the same test.
-- A line does one thing, which is the first that it names.
+  fear, and the question is narrated as it was understood. All remarks and questions that the
+  storyteller has no topic for are one and the same test.
+- A question about its eyes is a count. But "the eyes" can just mean the creature, as in "What do
+  the eyes want?", and where a question is aimed is no part of it.
+- A question about the creature is asked, even if it names a deed. "Can we sing?" is taken as singing.
+- A line does one thing, which is the first that it names. A greeting or a shout can lead into a
+  question, and the "wait" of "wait, throw the bacon" is passed over.
+- Refusing to do something, or drawing back, as in "look away", takes no time.
+- Water, sand or earth on the fire banks it, and anything else but a scrap feeds it. So does an
+  ember. Any other scrap that's thrown on the fire isn't understood.
 - The farewell goes by the explanations above it. The creature was fed if one says that it ate what
   was thrown, and frightened if one says that the campers set off its fear, even by a question.
 - Scraps and firewood never run out.
+- A line brings sleep only if it says nothing else. "Pretend to sleep" takes no time.
 - The end of the input brings dawn, as `sleep` does. `quit` reveals nothing.

@@ -43,18 +43,20 @@ These hold whatever is tried, and in whatever order.
   latest prompt showed. No earlier clue is changed or lost.
 - An hour's paragraphs tell just those clues, with a tally that's worked out from how many creatures
   fitted before and after.
-- `think` recalls every clue, with its hour and its fire.
+- `think` recalls every clue: its hour, its fire, what was done and what came of it.
 - Dawn describes the creature that's revealed, and explains every clue in the record. Each
   explanation comes from that creature's reaction, and that reaction is the one that caused the
   clue.
 - A reaction counts as a meal just when the creature is thrown its own food, and a noise never
   counts as a fright.
-- The prompt before each action, each hour's paragraphs and the ending are all passed on to be
-  printed.
+- Dawn comes unless you quit, or what you type can't be read from the terminal.
+- The prompt before each action, each hour's paragraphs, what `think` says and the ending are all
+  passed on to be printed.
 
 **Where the proofs stop.** They begin where an action is handed to `Night.act`, and end where
-paragraphs are handed to `page.print`. They don't read English. What a creature "would do" is
-whatever `trials.react` says, and a sentence that said the wrong thing would still pass them.
+paragraphs are handed to `page.print`. They don't read English, yours or the story's. What a
+creature "would do" is whatever `trials.react` says, and a sentence that said the wrong thing would
+still pass them.
 
 ## What's only tested
 On generated nights, played through the whole program and judged by the printed page:
@@ -74,8 +76,10 @@ For every creature, with every action and both states of the fire:
 And by samples or examples:
 - That dread builds and then eases, and that the creature usually stays undecided until dawn. This
   is measured over 200 nights, and a single night can go against it.
-- Understanding typed lines, the length of the night, when the fire burns low, when noises come, the
-  picture, and that wrapping loses no words.
+- Understanding typed lines. Actions are tried in pairs, refused, asked about and aimed elsewhere,
+  in a few wordings each. A line is read by its keywords, so an unusual one can still be misread.
+- That the clock moves on, the length of the night, when the fire burns low, when noises come,
+  the picture, and that wrapping loses no words.
 
 No rule is left to a check at run time.
 
