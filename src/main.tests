@@ -13,6 +13,12 @@ fn transcript(arguments: Str, input: Str) -> Text {
   outcome.stdout
 }
 
+// All that's printed from the first prompt on.
+fn dialogue(arguments: Str, input: Str) -> Text {
+  story = transcript(arguments, input)
+  story[(story.find_bytes("--- ") else panic("there is always a prompt"))..].trim_end()
+}
+
 test "the night lasts eight actions, and other lines take no time" with scenarios {
   with_game(() => {
     story = transcript("", "help\nxyzzy\n" + "count\n".repeat(12))
@@ -66,6 +72,99 @@ test "friends take turns, and thinking doesn't use one up" with scenarios {
       "--- 11 pm. The fire is high. Bo, what do you do? ---",
       "--- Midnight. The fire is high. Ann, what do you do? ---",
     ]
+  })
+}
+
+test "a guess is offered, and no declines it" with scenarios {
+  with_game(() => {
+    expect dialogue("--seed 3", "build a trap\nno\nyes\nthrow it some bacon\nquit\n") == """
+      --- 10 pm. The fire is high. What do you do? ---
+
+      The storyteller heard: You fed the fire.
+      Type yes if that's right, or say what you do instead.
+
+      --- 10 pm. The fire is high. What do you do? ---
+
+      Very wise. But what do you do instead?
+
+      --- 10 pm. The fire is high. What do you do? ---
+
+      The storyteller doesn't follow. Type help for some things to try.
+
+      --- 10 pm. The fire is high. What do you do? ---
+
+      You fling a rasher of bacon out past the edge of the light. You listen for it
+      to land. It never lands.
+
+      (That rules out 648. It could still be any of 312 creatures.)
+
+      Time passes. Something creaks, and stops, and creaks again.
+
+      --- 11 pm. The fire is high. What do you do? ---
+
+      You zip up the tent. Whatever it was, it will never have to decide.
+      """
+  })
+}
+
+test "a new guess replaces the offer, and yes takes it once" with scenarios {
+  with_game(() => {
+    expect dialogue("--seed 3", "hide the bacon\ncount the marshmallows\nY\nyes\nquit\n") == """
+      --- 10 pm. The fire is high. What do you do? ---
+
+      The storyteller heard: You hid.
+      Type yes if that's right, or say what you do instead.
+
+      --- 10 pm. The fire is high. What do you do? ---
+
+      The storyteller heard: You counted its eyes.
+      Type yes if that's right, or say what you do instead.
+
+      --- 10 pm. The fire is high. What do you do? ---
+
+      You shade your face from the fire, and count. You count 2 eyes. You count
+      again, to be sure: 2.
+
+      (That rules out 640. It could still be any of 320 creatures.)
+
+      Time passes. Something creaks, and stops, and creaks again.
+
+      --- 11 pm. The fire is high. What do you do? ---
+
+      The storyteller doesn't follow. Type help for some things to try.
+
+      --- 11 pm. The fire is high. What do you do? ---
+
+      You zip up the tent. Whatever it was, it will never have to decide.
+      """
+  })
+}
+
+test "a question with no topic is offered, and thinking drops the offer" with scenarios {
+  with_game(() => {
+    expect dialogue("--seed 3", "can you fly?\nthink\nyes\nquit\n") == """
+      --- 10 pm. The fire is high. What do you do? ---
+
+      The storyteller heard: You shouted, "Did you hear me?"
+      Type yes if that's right, or say what you do instead.
+
+      --- 10 pm. The fire is high. What do you do? ---
+
+      For all that you know so far:
+        It's the size of a teapot or a sheepdog or a pony or a haystack.
+        It has two or three or seven eyes.
+        It prowls or hops or slithers or climbs.
+        It eats meat or sweets or socks or spoons or embers.
+        It fears fire or loud noises or the dark or being alone.
+
+      --- 10 pm. The fire is high. What do you do? ---
+
+      The storyteller doesn't follow. Type help for some things to try.
+
+      --- 10 pm. The fire is high. What do you do? ---
+
+      You zip up the tent. Whatever it was, it will never have to decide.
+      """
   })
 }
 
