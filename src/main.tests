@@ -357,3 +357,29 @@ test "a noise is recalled under the fire that its hour's prompt showed" with sce
     expect dawn.paragraphs[5].starts_with("10 pm, by a high fire. Time passed.")
   })
 }
+
+// Each is something that a player could add to a line, and that no action should swallow.
+const strays = ["zzz", "a trap", "with Bo", "9", "бекон", "🥓"]
+
+test "no hour is spent on a line with a stray word in it, wherever that is" with scenarios {
+  words = line_for(each(all_actions())).words().map(word => copy word)
+  var input = ""
+  for stray in strays {
+    for at in 0..=words.size {
+      input.add("{words[..at].join(" ")} {stray} {words[at..].join(" ")}\n")
+    }
+  }
+
+  with_game(() => { expect not transcript("", input).contains("--- 11 pm.") })
+}
+
+test "no hour is spent on a line that has words from two actions" with scenarios {
+  first = line_for(each(all_actions()))
+  var input = ""
+  for second in all_actions().map(line_for) {
+    if second.words().all(word => first.contains(word)) { continue }
+    for joint in [" and ", ". "] { input.add("{first}{joint}{second}\n") }
+  }
+
+  with_game(() => { expect not transcript("", input).contains("--- 11 pm.") })
+}
