@@ -1,6 +1,6 @@
 // Works out which question the campers mean to ask.
 import ./creature { Appetite, Fear, Gait }
-import ./questions { Question }
+import ./questions { Question, Topic }
 import ./sentence { Sentence }
 
 pub table food_phrases(appetite: Appetite) -> Text {
@@ -17,19 +17,34 @@ pub fn thing_in<T: Copy>(sentence: Sentence, things: [T], phrases: fn(T) -> Text
   sentence.without(vague).first_named(things, phrases) else sentence.first_named(things, phrases)
 }
 
-table gait_phrases(gait: Gait) -> Text {
+pub table gait_phrases(gait: Gait) -> Text {
   :prowls   => "prowl, prowling, walk, stalk, paw, leg"
   :hops     => "hop, hopping, jump, leap, bounce"
   :slithers => "slither, slithering, crawl, slide"
   :climbs   => "climb, climbing, in a tree, in the tree, up a tree"
 }
 
-table fear_phrases(fear: Fear) -> Text {
+pub table fear_phrases(fear: Fear) -> Text {
   :fire     => "fire, flame, campfire"
   :noise    => "noise, loud, shouting, bang"
   :dark     => "dark, darkness, night"
   :solitude => "alone, lonely, loneliness, solitude"
 }
+
+pub table topic_phrases(topic: Topic) -> Text {
+  :name    => "who, whos, name, what are you, what is it, what it is, anyone, anybody, "
+    + "what is that, whats that, whats there, are you a, are you an"
+  :purpose => "want, why, need, doing"
+  :harm    => "hurt, harm, harmless, kill, bite, attack, dangerous, friendly, friend, safe, "
+    + "eat us, eat me, eat people, eat human, eat camper"
+  :hunger  => "hungry, eat, food, starving"
+  :fright  => "afraid, scared, scare, fear, frightened, frighten, hate, lonely"
+  :company => "alone, others, more of you, many of you, many are"
+  :other   => "did you hear me"
+}
+
+pub const big_words = "big, bigger, large, larger, huge, tall, giant, size"
+pub const small_words = "small, smaller, little, tiny"
 
 pub const question_starts =
   "who, what, why, where, when, which, how, if, whether, about, your, their, "
@@ -55,34 +70,23 @@ pub fn is_about_eyes(sentence: Sentence) -> Bool {
 pub fn question_in(typed: Sentence) -> Question {
   sentence = words_spoken(typed)
   fear = sentence.first_named(Fear.all, fear_phrases)
-  if sentence.has("afraid, scared, scare, fear, frightened, frighten, hate, lonely") {
+  if sentence.has(topic_phrases(:fright)) {
     return if fear is some(named) { :whether(:fears(named)) } else { :open(:fright) }
   }
 
-  if sentence.has("hurt, harm, harmless, kill, bite, attack, dangerous, friendly, friend, safe")
-      or sentence.has("eat us, eat me, eat people, eat human, eat camper") {
-    return :open(:harm)
-  }
-
+  if sentence.has(topic_phrases(:harm)) { return :open(:harm) }
   if thing_in(sentence, Appetite.all, food_phrases) is some(appetite) {
     return :whether(:eats(appetite))
   }
 
   if sentence.first_named(Gait.all, gait_phrases) is some(gait) { return :whether(:moves(gait)) }
-  if sentence.has("big, bigger, large, larger, huge, tall, giant, size") {
-    return :whether(:is_big)
-  }
-
-  if sentence.has("small, smaller, little, tiny") { return :whether(:is_small) }
-  if sentence.has("hungry, eat, food, starving") { return :open(:hunger) }
-  if sentence.has("alone, others, more of you, many of you, many are") { return :open(:company) }
+  if sentence.has(big_words) { return :whether(:is_big) }
+  if sentence.has(small_words) { return :whether(:is_small) }
+  if sentence.has(topic_phrases(:hunger)) { return :open(:hunger) }
+  if sentence.has(topic_phrases(:company)) { return :open(:company) }
   if fear is some(named) and sentence.has("like, mind") { return :whether(:fears(named)) }
-  if sentence.has("want, why, need, doing") { return :open(:purpose) }
-  if sentence.has("who, whos, name, what are you, what is it, what it is, anyone, anybody")
-      or sentence.has("what is that, whats that, whats there, are you a, are you an")
-      or typed.has(greetings) {
-    return :open(:name)
-  }
+  if sentence.has(topic_phrases(:purpose)) { return :open(:purpose) }
+  if sentence.has(topic_phrases(:name)) or typed.has(greetings) { return :open(:name) }
 
   :open(:other)
 }

@@ -30,13 +30,13 @@ pub const help = """
   """
 
 // What a sentence can set out to do.
-type Verb = deed(Deed) | throw | count | ask | shout | flee | sleep
+pub type Verb = deed(Deed) | throw | count | ask | shout | flee | sleep
 
 // The verb that's named earliest counts. Deeds win a tie, so that "feed the fire" isn't a throw.
 const verbs: List<Verb> =
   Deed.all.map(deed => Verb.deed(deed)) + [:throw, :count, :ask, :shout, :flee, :sleep]
 
-table verb_phrases(verb: Verb) -> Text {
+pub table verb_phrases(verb: Verb) -> Text {
   :throw           => "throw, toss, fling, lob, chuck, hurl, flick, feed, give, offer, hold out"
   :count           => "count"
   :ask             => "{question_openers}, {asking.greetings}, {asking.speaking}"
@@ -60,7 +60,7 @@ table verb_phrases(verb: Verb) -> Text {
 const question_openers = "who, whos, what, whats, why, where, how, are you, arent you, do you, "
   + "dont you, can you, will you, would you, have you, did you, is it, does it, is there, are there"
 
-table scrap_phrases(scrap: Scrap) -> Text {
+pub table scrap_phrases(scrap: Scrap) -> Text {
   :bacon       => asking.food_phrases(:meat)
   :marshmallow => asking.food_phrases(:sweets)
   :sock        => asking.food_phrases(:wool)
@@ -148,7 +148,7 @@ fn is_reversed(sentence: Sentence, deed: Deed) -> Bool {
   }
 }
 
-const fire_words = "fire, campfire, flame"
+pub const fire_words = "fire, campfire, flame"
 
 // Other things can be dimmed or put out too.
 fn is_about_fire(sentence: Sentence) -> Bool {

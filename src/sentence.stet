@@ -16,6 +16,11 @@ pub fn Sentence.new(line: Str) -> Sentence {
   Sentence { words: plain.words().map(word => copy word), has_question_mark: line.contains("?") }
 }
 
+// Whether the line has letters or pictures that a Sentence would leave out, as it does punctuation.
+pub fn has_foreign_word(line: Str) -> Bool {
+  line.chars.any(letter => Int(letter) > 127 and not letter.is_space() and letter is not '‐'..='…')
+}
+
 // Splits a line at its punctuation, and before each "and" or "then".
 pub fn clauses(line: Str) -> List<Sentence> {
   var found = List<Sentence>()
@@ -75,6 +80,23 @@ fn is_form_of(word: Str, singular: Str) -> Bool {
 }
 
 pub fn Sentence.has(self, phrases: Str) -> Bool { @find(phrases) is not none }
+
+// Whether each of its words is part of one of these phrases.
+pub fn Sentence.has_only(self, phrases: Str) -> Bool {
+  allowed = phrases.split(',').map(phrase => phrase.words().list())
+  var covered = 0
+  for start in 0..@words.size {
+    for phrase in allowed {
+      if phrase.size <= @words.size - start and begins_with(@words[start..], phrase) {
+        covered = max(covered, start + phrase.size)
+      }
+    }
+
+    if covered <= start { return false }
+  }
+
+  true
+}
 
 // Returns the words before the earliest of these phrases, or all the words if it has none of them.
 pub fn Sentence.until(self, phrases: Str) -> Sentence { @slice(0, @find(phrases) else @words.size) }
