@@ -13,9 +13,6 @@
   gets a calm answer about half the time. It could prefer dire, which leaves less to build toward.
 - **May a first guess always be wrong?** To keep enough creatures, the storyteller always answers no
   to a 10 pm guess at the creature's food, gait or fear. A yes would leave the night less to decide.
-- **Should an unsure reading be confirmed?** A line is read by its keywords, and acted on at once.
-  So "build a trap" feeds the fire, "count the marshmallows" counts the eyes, and "Pat throws the
-  bacon" goes closer. The storyteller could ask first whenever a line has words that it doesn't know.
 - **What about more than eight friends?** A night has eight turns, so a ninth friend never gets one,
   and isn't told. The extra names could be refused, or share turns.
 - **What are a test's "conditions"?** Only whether the fire is high or low, which every prompt shows.
@@ -27,6 +24,9 @@
 4. A scrap or a question rules out every creature that would have done something else, and no other.
 5. At dawn, every noise of the night is explained, by what that creature really did.
 6. Dread builds early, and relief stays possible: a harmless creature always still fits.
+7. An offer changes nothing: not the hour, the fire, the turn, the clues or the story that a seed
+   tells.
+8. "yes" does exactly what was just offered, once.
 
 ## Other rules
 - A night is eight actions, of an hour each. A line that isn't understood takes no time.
@@ -44,8 +44,12 @@
 - A question about its eyes is a count. But "the eyes" can just mean the creature, as in "What do
   the eyes want?", and where a question is aimed is no part of it.
 - A question about the creature is asked, even if it names a deed. "Can we sing?" is taken as singing.
-- A line does one thing, which is the first that it names. A greeting or a shout can lead into a
-  question, and the "wait" of "wait, throw the bacon" is passed over.
+- A line is read as one thing, which is the first that it names. A greeting or a shout can lead into
+  a question, and "wait, throw the bacon" is read as a throw.
+- The whole line has to be plain, so one that names a second thing, or begins with "wait,", is
+  offered. So is one with an emoji or a word that isn't in plain English letters.
+- An answer to an offer may have spaces, periods or exclamation marks around it. "yes?" and
+  "yes please" are read afresh.
 - Refusing to do something, or drawing back, as in "look away", takes no time.
 - Water, sand or earth on the fire banks it, and anything else but a scrap feeds it. So does an
   ember. Any other scrap that's thrown on the fire isn't understood.

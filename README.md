@@ -24,6 +24,22 @@ And if you then `sleep`, dawn brings the Common Lonesome Spoondangler, and the t
     It was up a tree, and the bacon landed on its head. It wore it for a
     while.
 
+## When the storyteller isn't sure
+A line is read by its keywords. It's acted on at once only if each of its words belongs to that
+action, or is filler, such as "we", "the", "some", "it" or "please". Otherwise the reading is offered
+first, and no time passes. `build a trap` gets this:
+
+    The storyteller heard: You fed the fire.
+    Type yes if that's right, or say what you do instead.
+
+If the very next line is `yes` or `y`, the action is taken. `no` or `n` declines it, and any other
+line drops the offer and is read afresh. A remark or question with no topic is always offered, except
+"Did you hear me?" itself. What `help` and this page suggest is acted on at once, and so are the
+questions as the story words them and the bare name of a scrap.
+
+A reading can still be wrong, even one that's acted on at once: "Are you hurt?" is taken as "Are you
+going to hurt us?".
+
 ## What's proved
 These hold whatever is tried, and in whatever order.
 
@@ -91,4 +107,5 @@ No rule is left to a check at run time.
 | storyteller, hours | The creatures that still fit, and the choice of an outcome for the hour |
 | night, dawn | The turns, and the ending |
 | commands, asking, sentence | Reading a typed line |
+| listener, plain | Whether to act on that reading or offer it, and the answer to an offer |
 | main, page | Input and output |

@@ -5,8 +5,8 @@ import ./scraps { Scrap }
 import ./sentence { Sentence, clauses }
 import ./trials { Action }
 
-// Only `act` takes an hour.
-pub type Command = act(Action) | think | help | sleep | quit | unclear(Puzzle)
+// Only `act` takes an hour. The Listener makes an `offer` of an action that it isn't sure of.
+pub type Command = act(Action) | offer(Action) | think | help | sleep | quit | unclear(Puzzle)
 
 // Why a line can't be acted on.
 pub table Puzzle | reply: Str {
@@ -161,7 +161,7 @@ fn put_out_as_bait(sentence: Sentence, scrap: Scrap?) -> Command {
   :unclear(:unknown)
 }
 
-fn is_thrown_on_fire(sentence: Sentence) -> Bool {
+pub fn is_thrown_on_fire(sentence: Sentence) -> Bool {
   aim = sentence.starting_at(verb_phrases(:throw)).without("the, our")
   fire_words.split(',').any(fire => aim.has("on {fire}, onto {fire}, in {fire}, into {fire}"))
 }

@@ -3,6 +3,7 @@ import io
 import printf
 import ./commands
 import ./dawn
+import ./listener { Listener }
 import ./night { Night }
 import ./page
 import ./storyteller { Storyteller }
@@ -30,22 +31,30 @@ fn play(seed: u64, names: [Text]) {
       and page.print([prompt]) called
   }
 
+  // An hour is spent only on the action that the latest line called for, so never on an offer.
+  claim Listener.new.calls.size == 1
+  claim before Night.act(_, action) { last Listener.hear returned :act(action) }
+  claim after Listener.hear returned :offer(action) {
+    page.print([listener.offer_text(action)]) called
+  }
+
   // What the night has to say is printed.
   claim after Night.act(_, _) returned story { page.print(story) called }
   claim after Night.think(_) returned thoughts { page.print(thoughts) called }
   claim after Night.end(_) returned story { page.print(story) called }
 
   // Dawn always comes, unless the campers quit or their input can't be read.
-  claim if succeeds { Night.end called or last commands.parse returned :quit }
+  claim if succeeds { Night.end called or last Listener.hear returned :quit }
 
-  var camp = Night.new(seed), input = io.stdin()
+  var camp = Night.new(seed), ear = Listener.new(), input = io.stdin()
   page.print(night.opening)
   page.print([commands.help])
   while camp.hour is some(hour) {
     page.print([camp.prompt(hour, names)])
     line = input.read_line() else break
-    match commands.parse(line.utf8_lossy()) {
+    match ear.hear(line.utf8_lossy()) {
       :act(action) => page.print(camp.act(action))
+      :offer(action) => page.print([listener.offer_text(action)])
       :think => page.print(camp.think())
       :help => page.print([commands.help])
       :unclear(puzzle) => page.print([puzzle.reply])

@@ -383,3 +383,46 @@ test "no hour is spent on a line that has words from two actions" with scenarios
 
   with_game(() => { expect not transcript("", input).contains("--- 11 pm.") })
 }
+
+// What can be typed after an offer, before the campers get on with the night.
+type Detour = decline | think | ignore
+
+// Leaves out the scenes in which no time passed.
+fn hours_and_dawn(story: Str) -> List<Scene> {
+  scenes(story).filter(scene => {
+    scene.heading == "--- Dawn ---" or scene.paragraphs.any(text => text.starts_with("("))
+  })
+}
+
+test "offers change nothing, and yes does just what typing the action plainly does" (
+  seed: u32,
+  picks: [u8; 8],
+  guesses: [u8; 8],
+  detours: [Detour; 8],
+) with scenarios {
+  actions = actions_for(picks)
+  var input = ""
+  for at, guess in actions_for(guesses) {
+    input.add("{line_for(guess)} zzz water\n")
+    input.add(match detours[at] {
+      :decline => "no\nyes\n"
+      :think => "think\nyes\n"
+      :ignore => ""
+    })
+
+    input.add("{line_for(actions[at])} zzz water\nyes\nyes\n")
+  }
+
+  with_game(() => {
+    arguments = "--seed {seed} Ann Bo Cy"
+    story = transcript(arguments, input)
+    expect story.count("The storyteller heard:") == 16
+    expect hours_and_dawn(story) == scenes(transcript(arguments, actions.map(line_for).join("\n")))
+  })
+}
+
+test "the end of the input drops an offer" with scenarios {
+  with_game(() => {
+    expect scenes(transcript("--seed 3", "build a trap"))[1..] == scenes(transcript("--seed 3", ""))
+  })
+}

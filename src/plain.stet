@@ -14,7 +14,12 @@ pub fn is_plain(line: Str, action: Action) -> Bool {
   // Any remark at all is read as this question, so only its own words can vouch for it.
   if action == :ask(:open(:other)) { return typed.is_just(asking.topic_phrases(:other)) }
 
-  typed.has_only("{filler}, {action_phrases(action)}")
+  var phrases = "{filler}, {action_phrases(action)}"
+  if action is :deed(:stoke | :bank) and commands.is_thrown_on_fire(typed) {
+    phrases += ", {throwing()}"
+  }
+
+  typed.has_only(phrases)
 }
 
 const filler = "i, we, all, lets, let us, the, a, an, some, it, its, them, my, our, "
@@ -46,8 +51,8 @@ table companions(deed: Deed) -> Text {
   :hide            => "go, goes, get, crawl, from it"
   :approach        => "{aims}, go, goes, move, step, get, creep, up to"
   :shine           => "{aims}, light, use, aim, point, turn on, switch on, on"
-  :stoke           => "{onto_fire}, {throwing()}, wood, ember, coal, add, more, up"
-  :bank            => "{onto_fire}, {throwing()}, water on, with water, sand, dirt, earth, let, down"
+  :stoke           => "{onto_fire}, wood, ember, coal, add, more, up"
+  :bank            => "{onto_fire}, water on, with water, sand, dirt, earth, let, down"
 }
 
 // The words that can go with any question.

@@ -61,6 +61,7 @@ test "a word that the action has no use for leaves a line in doubt" {
       "hide the bacon",
       "move closer to the fire",
       "hide the tent",
+      "stoke and throw an ember",
       "count us",
       "look at the fire",
       "feed the fire a sock",

@@ -11,6 +11,6 @@ test -z "$(awk 'length > 78' story)"
 {
   printf '\377\376\033[2J\n'
   yes 'la la la' | head -c 1000000 | tr '\n' ' '
-  printf ' throw a sock\n'
+  printf ' throw a sock\nyes\n'
 } | "$PROGRAM" > story
 grep -q '^10 pm, by a high fire. You threw a sock' story
