@@ -168,6 +168,31 @@ test "a question with no topic is offered, and thinking drops the offer" with sc
   })
 }
 
+test "a friend's name isn't taken for a deed" with scenarios {
+  with_game(() => {
+    expect dialogue("--seed 3 Pat Bo", "Pat throws the bacon\nmove closer to the fire\nquit\n")
+      == """
+        --- 10 pm. The fire is high. Pat, what do you do? ---
+
+        You fling a rasher of bacon out past the edge of the light. You listen for it
+        to land. It never lands.
+
+        (That rules out 648. It could still be any of 312 creatures.)
+
+        Time passes. Something creaks, and stops, and creaks again.
+
+        --- 11 pm. The fire is high. Bo, what do you do? ---
+
+        The storyteller heard: You went closer.
+        Type yes if that's right, or say what you do instead.
+
+        --- 11 pm. The fire is high. Bo, what do you do? ---
+
+        You zip up the tent. Whatever it was, it will never have to decide.
+        """
+  })
+}
+
 // The rest of these tests go by the printed page alone, as a suspicious player would.
 
 // A prompt or the dawn, and the paragraphs below it, each joined into one line.
