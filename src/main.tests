@@ -451,3 +451,22 @@ test "the end of the input drops an offer" with scenarios {
     expect scenes(transcript("--seed 3", "build a trap"))[1..] == scenes(transcript("--seed 3", ""))
   })
 }
+
+// Most of these could be taken for a deed, a scrap, a topic or a command.
+const awkward_names = [
+  "Pat", "Hug", "Rock", "Candy", "Will", "Dawn", "Tiny", "Zoë", "Mary Pat", "O'Boo", "小明",
+]
+
+test "a line tells the same story when a friend's name comes before it" with scenarios {
+  name = each(awkward_names)
+  arguments = "--seed 1 Mary \"{name}\""
+  with_game(() => {
+    for actions in all_actions().chunks(8) {
+      lines = actions.map(line_for)
+      story = transcript(arguments, lines.join("\n"))
+      for lead in ["{name} ", " {name.upper_ascii()}, "] {
+        expect transcript(arguments, lines.map(line => lead + line).join("\n")) == story
+      }
+    }
+  })
+}
