@@ -48,6 +48,8 @@
   a question, and "wait, throw the bacon" is read as a throw.
 - The whole line has to be plain, so one that names a second thing, or begins with "wait,", is
   offered. So is one with an emoji or a word that isn't in plain English letters.
+- Any friend's name, in any case, is passed over at the start of a line if the rest is an action,
+  whoever's turn it is. So with Pat playing, "Pat hides" hides, and "pat it" still goes closer.
 - An answer to an offer may have spaces, periods or exclamation marks around it. "yes?" and
   "yes please" are read afresh.
 - Refusing to do something, or drawing back, as in "look away", takes no time.

@@ -1,4 +1,5 @@
 // Hears each line in turn, and asks before an hour is spent on a guess.
+import unicode
 import ./commands { Command }
 import ./plain
 import ./trials { Action }
@@ -11,7 +12,7 @@ pub fn Listener.new() -> Listener {
   Listener {}
 }
 
-pub fn Listener.hear(edit self, line: Str) -> Command {
+pub fn Listener.hear(edit self, line: Str, names: [Text]) -> Command {
   // An offer stands for just the next line.
   claim @offer == if result is :offer(action) { some(action) } else { none }
 
@@ -19,14 +20,14 @@ pub fn Listener.hear(edit self, line: Str) -> Command {
   claim result == match (old @offer, answer_in(line)) {
     (some(action), some(:yes)) => Command.act(action)
     (some(_), some(:no)) => Command.unclear(:negative)
-    else => read(line)
+    else => read(line, names)
   }
 
   if @offer.take() is some(action) and answer_in(line) is some(answer) {
     return if answer == :yes { :act(action) } else { :unclear(:negative) }
   }
 
-  command = read(line)
+  command = read(line, names)
   if command is :offer(action) { @offer = action }
   command
 }
@@ -41,7 +42,31 @@ fn answer_in(line: Str) -> Answer? {
   }
 }
 
-fn read(line: Str) -> Command {
+// A friend's name that begins the line is passed over, if the rest is an action.
+fn read(line: Str, names: [Text]) -> Command {
+  for name in names.sorted_by(name => -name.size) {  // "Mary Pat" comes before "Mary".
+    rest = after_name(line, name) else continue
+    command = judge(rest)
+    if command is :act(_) { return command }
+
+    // Almost anything with a question mark is offered, so a whole question that's plain comes
+    // first.
+    if command is :offer(_) and judge(line) is not :act(:ask(_)) { return command }
+  }
+
+  judge(line)
+}
+
+// Returns what follows the name, if the line begins with it as a whole word, in any case.
+fn after_name(line: Str, name: Str) -> Text? {
+  lowered = unicode.lower(unicode.trim(line))
+  rest = try lowered.strip_prefix(unicode.lower(unicode.trim(name)))
+  (next, _) = try rest.bytes.decode_char(0)
+  if unicode.is_letter(next) or next.is_digit() or next is '\'' | '’' { return none }
+  copy rest.trim_chars(ascii_set(" ,:"))
+}
+
+fn judge(line: Str) -> Command {
   claim if result is :act(action) { plain.is_plain(line, action) }
 
   command = commands.parse(line)

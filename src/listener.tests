@@ -1,7 +1,10 @@
+import ./commands { line_for }
+import ./trials { all_actions }
+
 fn after_offer(line: Str) -> Command {
   var listener = Listener.new()
-  expect listener.hear("build a trap") == :offer(:deed(:stoke))
-  listener.hear(line)
+  expect listener.hear("build a trap", []) == :offer(:deed(:stoke))
+  listener.hear(line, [])
 }
 
 test "yes and no answer an offer, in any case" {
@@ -13,12 +16,36 @@ test "any other line drops the offer, and is read afresh" {
   line =
     each("think", "help", "", "quit", "sleep", "sing", "yes please", "yeah", "no, hide!", "yes?")
   var listener = Listener.new(), fresh = Listener.new()
-  _ = listener.hear("build a trap")
-  expect listener.hear(line) == fresh.hear(line)
-  expect listener.hear("yes") == fresh.hear("yes")
+  _ = listener.hear("build a trap", [])
+  expect listener.hear(line, []) == fresh.hear(line, [])
+  expect listener.hear("yes", []) == fresh.hear("yes", [])
 }
 
 test "with no offer, yes and no aren't understood" {
   var listener = Listener.new()
-  expect listener.hear(each("yes", "y", "no", "n")) == :unclear(:unknown)
+  expect listener.hear(each("yes", "y", "no", "n"), []) == :unclear(:unknown)
+}
+
+test "friends are named as they act, whoever's turn it is" {
+  names: List<Text> = ["Pat", "Bo"]
+  expect read(each("Pat throws the bacon", "pat: throw bacon", "Bo, bacon!"), names)
+    == :act(:throw(:bacon))
+  expect read(each("Pat goes closer", "Bo pats it"), names) == :act(:deed(:approach))
+  expect read("Pat builds a trap", names) == :offer(:deed(:stoke))
+  expect read("Bo can you fly?", names) == :offer(:ask(:open(:other)))
+}
+
+test "a name is only passed over as a whole word, at the start, and before an action" {
+  line = each("pat it", "Pat dances", "Bob hides", "Bo's hiding", "boo", "hide Bo", "Bo quit", "Bo")
+  expect read(line, ["Pat", "Bo"]) == read(line, [])
+}
+
+test "no friend's name spoils a line that begins with that word" {
+  action = each(all_actions())
+  line = line_for(action)
+  expect read(line, [copy line.cut(' ').0]) == :act(action)
+}
+
+test "any line can be read, whatever the friends are called" (name: Text, rest: Text) {
+  _ = read(name + rest, [name])
 }

@@ -52,7 +52,7 @@ fn play(seed: u64, names: [Text]) {
   while camp.hour is some(hour) {
     page.print([camp.prompt(hour, names)])
     line = input.read_line() else break
-    match ear.hear(line.utf8_lossy()) {
+    match ear.hear(line.utf8_lossy(), names) {
       :act(action) => page.print(camp.act(action))
       :offer(action) => page.print([listener.offer_text(action)])
       :think => page.print(camp.think())
