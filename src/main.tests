@@ -193,6 +193,25 @@ test "a friend's name isn't taken for a deed" with scenarios {
   })
 }
 
+test "a first marshmallow doesn't get a calm answer" with scenarios {
+  with_game(() => {
+    expect dialogue("--seed 1", "throw a marshmallow\nquit\n") == """
+      --- 10 pm. The fire is high. What do you do? ---
+
+      You lob a warm marshmallow toward the eyes. Something gasps and smacks and
+      gurgles, like a throat being held shut.
+
+      (That rules out 480. It could still be any of 480 creatures.)
+
+      Time passes. There is a slow scratching, like a fingernail on a door.
+
+      --- 11 pm. The fire is high. What do you do? ---
+
+      You zip up the tent. Whatever it was, it will never have to decide.
+      """
+  })
+}
+
 // The rest of these tests go by the printed page alone, as a suspicious player would.
 
 // A prompt or the dawn, and the paragraphs below it, each joined into one line.
