@@ -27,6 +27,7 @@
 7. An offer changes nothing: not the hour, the fire, the turn, the clues or the story that a seed
    tells.
 8. "yes" does exactly what was just offered, once.
+9. Before midnight, no outcome is calm if an eerie or dire one would keep the reserve.
 
 ## Other rules
 - A night is eight actions, of an hour each. A line that isn't understood takes no time.

@@ -65,6 +65,16 @@ pub fn Storyteller.tell(edit self, trial: Trial, hour: Hour, edit rng: Rng) -> S
     }
   }
 
+  // Before midnight, no outcome is calm if an eerie or dire one would keep the reserve.
+  claim every beast in candidates {
+    if hour is :ten | :eleven
+        and sign_of(beast, trial).dread() != :calm
+        and candidates.count(other => sign_of(other, trial) == sign_of(beast, trial))
+          >= hour.reserve {
+      result.dread() != :calm
+    }
+  }
+
   outcomes = @harmless_suspects().map(beast => sign_of(beast, trial))
   sign = best_for_story(outcomes, hour, edit rng)
   @suspects.retain(beast => sign_of(beast, trial) == sign)
