@@ -8,9 +8,6 @@
 - **Is relief promised, or only possible?** It's taken as promised: the creature at dawn is never
   one that would eat a camper. Yet the tally and `think` count such creatures for as long as they
   fit, so they offer some that dawn can't bring. They could be left out, or allowed at dawn.
-- **May a night open calmly?** When the storyteller can't afford an eerie outcome before midnight,
-  it chooses between calm and dire by chance. So a first marshmallow, sock, spoon, ember or stone
-  gets a calm answer about half the time. It could prefer dire, which leaves less to build toward.
 - **May a first guess always be wrong?** To keep enough creatures, the storyteller always answers no
   to a 10 pm guess at the creature's food, gait or fear. A yes would leave the night less to decide.
 - **What about more than eight friends?** A night has eight turns, so a ninth friend never gets one,

@@ -51,6 +51,7 @@ These hold whatever is tried, and in whatever order.
 - The same test, with the fire in the same state, never gives two different results.
 - The outcome has the hour's mood whenever enough of the harmless creatures that are left would give
   one such outcome. "Enough" is the hour's reserve, in src/hours.stet.
+- Before midnight, no outcome is calm if an eerie or dire one would leave enough.
 - The creature that's revealed would have caused every clue, and isn't a meat-eater bigger than a
   teapot. It has as many eyes as were counted, and every yes or no that was knocked is true of it.
 

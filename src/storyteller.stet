@@ -114,11 +114,12 @@ fn best_for_story(outcomes: [Sign], hour: Hour, edit rng: Rng) -> Sign {
   claim outcomes.has(result)
 
   // If any outcome keeps the reserve, the one that's chosen does. If one of those has the hour's
-  // mood, so does the one that's chosen.
+  // mood, so does the one that's chosen. In an eerie hour, it's calm only if all of those are.
   claim every sign in outcomes {
     if backers(outcomes, sign) >= hour.reserve {
       backers(outcomes, result) >= hour.reserve
         and (sign.dread() != hour.mood or result.dread() == hour.mood)
+        and (hour.mood != :eerie or sign.dread() == :calm or result.dread() != :calm)
     }
   }
 
@@ -135,5 +136,9 @@ fn backers(outcomes: [Sign], sign: Sign) -> Size { outcomes.count(other => other
 // How badly an outcome would suit the story, if it left this many harmless creatures. Keeping the
 // reserve comes before the mood, since a creature that's decided early leaves no choice of mood.
 fn misfit(hour: Hour, dread: Dread, left: Size) -> (Int, Int) {
-  (max(hour.reserve - left, 0), (Int(dread) - Int(hour.mood)).abs())
+  shortfall = max(hour.reserve - left, 0)
+
+  // Dread comes before relief, so calm is the last resort of an eerie hour.
+  if shortfall == 0 and hour.mood == :eerie and dread == :calm { return (0, 2) }
+  (shortfall, (Int(dread) - Int(hour.mood)).abs())
 }

@@ -28,6 +28,15 @@ test "it gives up the mood to keep enough creatures in reserve" {
   expect misfit(:midnight, :eerie, 50) < misfit(:midnight, :calm, 500)
 }
 
+test "before midnight, dire beats calm only if it keeps the reserve" {
+  hour = each(Hour.ten, :eleven)
+  enough = hour.reserve
+  expect misfit(hour, :eerie, enough) < misfit(hour, :dire, 500)
+  expect misfit(hour, :dire, enough) < misfit(hour, :calm, 500)
+  expect misfit(hour, :calm, enough) < misfit(hour, :dire, enough - 1)
+  expect misfit(hour, :calm, enough - 1) == misfit(hour, :dire, enough - 1)
+}
+
 test "a repeated test has the same result, though the mood has changed" (seed: u32) {
   var teller = Storyteller.new(), rng = random.new(seed)
   first = teller.tell(bacon, :midnight, edit rng)
