@@ -212,6 +212,19 @@ test "a first marshmallow doesn't get a calm answer" with scenarios {
   })
 }
 
+fn expect_refusal(arguments: Str, word: Str) {
+  outcome = run_command(arguments, input: "quit\n")
+  expect outcome.exit_code == 2 and outcome.stdout == ""
+  expect outcome.stderr.lines().size == 1 and outcome.stderr.contains(word)
+}
+
+test "a ninth friend, or a blank name, is refused" with scenarios {
+  with_game(() => {
+    expect_refusal("Ann Bo Cy Di Ed Flo Gus Hal Ivy", "eight")
+    expect_refusal("Ann ' '", "blank")
+  })
+}
+
 // The rest of these tests go by the printed page alone, as a suspicious player would.
 
 // A prompt or the dawn, and the paragraphs below it, each joined into one line.
