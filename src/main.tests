@@ -225,6 +225,26 @@ test "a ninth friend, or a blank name, is refused" with scenarios {
   })
 }
 
+test "every friend gets a turn by name, or else the story doesn't start" with scenarios {
+  names = List.filled_by(each(0..=10), at => "Friend{at}")
+  with_game(() => {
+    if names.size > 8 {
+      expect_refusal(names.join(" "), "eight")
+      return
+    }
+
+    story = transcript(names.join(" "), "count\n".repeat(8))
+    for at, name in names {
+      expect story.contains("{name}, what do you do?")
+      for blank in ["''", "'   '", "'\t'", "'\u{3000}'"] {
+        var spoiled = copy names
+        spoiled[at] = blank
+        expect_refusal(spoiled.join(" "), "blank")
+      }
+    }
+  })
+}
+
 // The rest of these tests go by the printed page alone, as a suspicious player would.
 
 // A prompt or the dawn, and the paragraphs below it, each joined into one line.
