@@ -10,8 +10,6 @@
   fit, so they offer some that dawn can't bring. They could be left out, or allowed at dawn.
 - **May a first guess always be wrong?** To keep enough creatures, the storyteller always answers no
   to a 10 pm guess at the creature's food, gait or fear. A yes would leave the night less to decide.
-- **What about more than eight friends?** A night has eight turns, so a ninth friend never gets one,
-  and isn't told. The extra names could be refused, or share turns.
 - **What are a test's "conditions"?** Only whether the fire is high or low, which every prompt shows.
 
 ## Rules that must always hold
@@ -55,6 +53,8 @@
   ember. Any other scrap that's thrown on the fire isn't understood.
 - The farewell goes by the explanations above it. The creature was fed if one says that it ate what
   was thrown, and frightened if one says that the campers set off its fear, even by a question.
+- More than eight names, or a blank one, are refused with exit status 2 and one line on standard
+  error. A name of only tabs or other whitespace is blank too.
 - Scraps and firewood never run out.
 - A line brings sleep only if it says nothing else. "Pretend to sleep" takes no time.
 - The end of the input brings dawn, as `sleep` does. `quit` reveals nothing.

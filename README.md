@@ -7,7 +7,7 @@ that are left, and every noise of the night is explained.
 
     stet build
     tmp/main              # play alone
-    tmp/main Ann Bo Cy    # take turns with friends
+    tmp/main Ann Bo Cy    # take turns with friends, up to eight in all
     tmp/main --seed 3     # the same story whenever you type the same things
 
 Type what you do, in your own words: throw it a scrap, shout a question, count its eyes, sing, hide

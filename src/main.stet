@@ -3,6 +3,7 @@ import io
 import printf
 import ./commands
 import ./dawn
+import ./hours { Hour }
 import ./listener { Listener }
 import ./night { Night }
 import ./page
@@ -75,6 +76,14 @@ fn play(seed: u64, names: [Text]) {
 
 fn main() -> u8 {
   options = cli.read<Options>("eyes") catch e { return cli.report(e) }
+  if options.names.size > Hour.all.size {
+    return io.report(2, "eyes: a night has turns for only eight friends")
+  }
+
+  if options.names.any(name => name.is_blank()) {
+    return io.report(2, "eyes: a friend's name can't be blank")
+  }
+
   seed = options.seed else Random.bytes(8).load_le64(0)
   play(seed, options.names.map(name => printf.replace_control_chars(name))) catch e {
     return io.report(1, "eyes: {e}")
