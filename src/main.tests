@@ -245,6 +245,32 @@ test "every friend gets a turn by name, or else the story doesn't start" with sc
   })
 }
 
+test "the fire can be tended, and banked down" with scenarios {
+  with_game(() => {
+    expect dialogue("--seed 2", "tend the fire\nbank it down\nquit\n") == """
+      --- 10 pm. The fire is high. What do you do? ---
+
+      You heap on wood, and the flames leap up. Fire is meant to keep things away.
+      The eyes come closer.
+
+      (That rules out 528. It could still be any of 432 creatures.)
+
+      Time passes. Something creaks, and stops, and creaks again.
+
+      --- 11 pm. The fire is high. What do you do? ---
+
+      You rake ash over the coals, and the dark takes a step closer. A thin keening
+      starts up, right at the top of your hearing.
+
+      (That rules out 304. It could still be any of 128 creatures.)
+
+      --- Midnight. The fire is low. What do you do? ---
+
+      You zip up the tent. Whatever it was, it will never have to decide.
+      """
+  })
+}
+
 // The rest of these tests go by the printed page alone, as a suspicious player would.
 
 // A prompt or the dawn, and the paragraphs below it, each joined into one line.
