@@ -49,3 +49,40 @@ test "no friend's name spoils a line that begins with that word" {
 test "any line can be read, whatever the friends are called" (name: Text, rest: Text) {
   _ = read(name + rest, [name])
 }
+
+// What help lists under one of its headings, in the order that it lists them.
+fn listed_in_help(heading: Str, next: Str) -> List<Text> {
+  (_, some(from_heading)) = commands.help.cut_text("\n  {heading} ") else panic("help has changed")
+  listing = from_heading.cut_text(next).0.replace("?", "?,").replace("...", "")
+  listing.split(',').map(phrase => copy phrase.trim()).filter(phrase => not phrase.is_empty())
+}
+
+test "all that help suggests is acted on at once" {
+  scraps = listed_in_help("throw", "\n  ask")
+  questions = listed_in_help("ask", "\n  study it")
+  deeds = listed_in_help("study it", "\n  or") + listed_in_help("or", "\nThese")
+  expect (scraps.size, questions.size, deeds.size) == (7, 6, 10)
+
+  for scrap in scraps {
+    expect read(scrap, []) is :act(:throw(_)) and read("throw {scrap}", []) == read(scrap, [])
+  }
+
+  for asked in questions {
+    expect read(asked, []) is :act(:ask(_)) and read("ask {asked}", []) == read(asked, [])
+  }
+
+  for deed in deeds { expect read(deed, []) is :act(_) }
+}
+
+const readme: [u8] = embed "../README.md"
+
+test "all that README.md suggests is acted on at once" {
+  text = readme.utf8_lossy().words().list().join(" ")
+  (_, some(rest)) = text.cut_text("in your own words: ") else panic("README.md has changed")
+  for phrase in rest.cut('.').0.replace(" or ", ", ").split_text(", ") {
+    // That one stands for any question, and the storyteller asks which.
+    if phrase != "shout a question" { expect read(phrase, []) is :act(_) }
+  }
+
+  expect read("throw it some bacon", []) == :act(:throw(:bacon))
+}
