@@ -52,7 +52,7 @@ pub table verb_phrases(verb: Verb) -> Text {
   :deed(:hide)     => "hide, into the tent, in the tent, run into the tent"
   :deed(:approach) => "approach, closer, walk, toward, go to it, reach, touch, pet, pat, hug"
   :deed(:shine)    => "shine, flashlight, torch, lantern, turn on the light"
-  :deed(:stoke)    => "stoke, feed the fire, feed fire, build, poke the fire, relight, "
+  :deed(:stoke)    => "stoke, feed the fire, feed fire, build, tend the fire, poke the fire, relight, "
     + "add wood, more wood, wood on, firewood, log"
   :deed(:bank)     => "bank, douse, smother, dim, extinguish, put out, put it out, fire out, fire down, fire die"
 }
@@ -152,7 +152,7 @@ pub const fire_words = "fire, campfire, flame"
 
 // Other things can be dimmed or put out too.
 fn is_about_fire(sentence: Sentence) -> Bool {
-  sentence.has("{fire_words}, ember, coal, water")
+  sentence.has("{fire_words}, ember, coal, water, bank it down")
     or sentence.without("it, and").is_just(verb_phrases(:deed(:bank)))
 }
 

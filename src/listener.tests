@@ -31,6 +31,8 @@ test "friends are named as they act, whoever's turn it is" {
   expect read(each("Pat throws the bacon", "pat: throw bacon", "Bo, bacon!"), names)
     == :act(:throw(:bacon))
   expect read(each("Pat goes closer", "Bo pats it"), names) == :act(:deed(:approach))
+  expect read("Pat tends the fire", names) == :act(:deed(:stoke))
+  expect read("Bo banks it down", names) == :act(:deed(:bank))
   expect read("Pat builds a trap", names) == :offer(:deed(:stoke))
   expect read("Bo can you fly?", names) == :offer(:ask(:open(:other)))
 }
