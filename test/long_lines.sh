@@ -1,0 +1,21 @@
+#!/bin/bash
+# Times the built program, $PROGRAM, on lines of a million bytes.
+set -e
+
+# Prints the milliseconds of processor time that a line of this text, repeated, takes.
+time_for() {
+  yes "$1" | tr -d '\n' | head -c 1000000 > line
+  TIMEFORMAT=%3U
+  { time "$PROGRAM" < line > story; } 2> seconds
+  grep -q '^--- Dawn ---' story && echo $((10#$(tr -d '.,' < seconds)))
+}
+
+# Expects a line of the first text to take no longer than the limit, in milliseconds.
+expect_within() {
+  took=$(time_for "$1")
+  echo "'$1' took $took ms, of $2"
+  test "$took" -le "$2"
+}
+
+words=$(time_for 'la ')
+expect_within '?' "$words"
