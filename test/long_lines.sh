@@ -19,3 +19,9 @@ expect_within() {
 
 words=$(time_for 'la ')
 expect_within '?' "$words"
+
+# No other run of punctuation is slower than words either.
+for marks in '? ' '?!' '?,' '.' ',' ';' '!' '-'; do expect_within "$marks" "$words"; done
+
+# Nor does it cost much to cut the words into as many clauses as possible.
+for clause in 'la?' 'la,' 'la.' 'and '; do expect_within "$clause" $((2 * words)); done
