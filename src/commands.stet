@@ -104,7 +104,12 @@ pub fn parse(line: Str) -> Command {
   }
 }
 
+// A line can have half a million clauses, so those that can't have a verb aren't searched for one.
+const verb_openers: Set<Text> =
+  sentence.first_words("{verbs.map(verb_phrases).join(", ")}, {auxiliaries}")
+
 fn verb_in(sentence: Sentence) -> Verb? {
+  if not sentence.has_any_word(verb_openers) { return none }
   if asks_about_creature(sentence) { :ask } else { sentence.first_named(verbs, verb_phrases) }
 }
 

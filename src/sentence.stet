@@ -26,7 +26,11 @@ pub fn clauses(line: Str) -> List<Sentence> {
   var found = List<Sentence>()
   for piece in line.replace("?", "?.").split_in(ascii_set(",.;!")) {
     whole = Sentence(piece)
-    if whole.is_empty() and whole.has_question_mark { found.push(whole) }  // As in "sleep!?"
+
+    // A question mark by itself counts, as in "sleep!?", but a run of them says no more than one.
+    if whole.is_empty() and whole.has_question_mark and found.last()?.is_empty() != true {
+      found.push(whole)
+    }
 
     var start = 0
     for end in 1..=whole.words.size {
@@ -80,6 +84,14 @@ fn is_form_of(word: Str, singular: Str) -> Bool {
 }
 
 pub fn Sentence.has(self, phrases: Str) -> Bool { @find(phrases) is not none }
+
+// Returns the words that these phrases can begin with, and their plurals.
+pub fn first_words(phrases: Str) -> Set<Text> {
+  firsts = phrases.split(',').filter_map(phrase => phrase.words().first())
+  Set.of(firsts.flat_map(word => [copy word, "{word}s"]))
+}
+
+pub fn Sentence.has_any_word(self, words: Set<Text>) -> Bool { @words.any(word => words.has(word)) }
 
 // Whether each of its words is part of one of these phrases.
 pub fn Sentence.has_only(self, phrases: Str) -> Bool {

@@ -23,5 +23,7 @@ expect_within '?' "$words"
 # No other run of punctuation is slower than words either.
 for marks in '? ' '?!' '?,' '.' ',' ';' '!' '-'; do expect_within "$marks" "$words"; done
 
-# Nor does it cost much to cut the words into as many clauses as possible.
-for clause in 'la?' 'la,' 'la.' 'and '; do expect_within "$clause" $((2 * words)); done
+# Nor does it cost much to cut the words into as many clauses as possible. The word
+# "go" could begin a verb, so this line is searched in full.
+searched=$(time_for 'go ')
+for clause in 'la?' 'la,' 'la.' 'and '; do expect_within "$clause" $((3 * searched)); done
