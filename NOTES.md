@@ -1,16 +1,11 @@
 # Notes
 
 ## Open questions about the spec
-- **Must every scrap and question rule something out?** It can't when all the creatures that are
-  left would do the same thing, as on a repeat. So a test rules out exactly those that would have
-  done something else. With eight different scraps and questions in a night, about one in ten rules
-  out nothing at 1 am, and half do at 5 am. The hour is still spent. It could be given back instead.
-- **Is relief promised, or only possible?** It's taken as promised: the creature at dawn is never
-  one that would eat a camper. Yet the tally and `think` count such creatures for as long as they
-  fit, so they offer some that dawn can't bring. They could be left out, or allowed at dawn.
-- **May a first guess always be wrong?** To keep enough creatures, the storyteller always answers no
-  to a 10 pm guess at the creature's food, gait or fear. A yes would leave the night less to decide.
-- **What are a test's "conditions"?** Only whether the fire is high or low, which every prompt shows.
+- **Should "shout a question" and "study it" be acted on?** README.md and help have those words, but
+  as kinds of action, and they name none. So they take no time: the first asks for the question, and
+  the second isn't understood.
+- **Should a friend's name ever be a deed?** It's only passed over before an action. So with Pat
+  playing, "Pat" or "Pat, go!" goes closer at once, as "pat it" does. Those could be offered instead.
 
 ## Rules that must always hold
 1. At least one creature fits everything we've been told so far.
@@ -26,12 +21,18 @@
 
 ## Other rules
 - A night is eight actions, of an hour each. A line that isn't understood takes no time.
+- A test that can rule nothing out, such as a repeat, still takes its hour.
+- Relief is promised: the creature at dawn is always harmless. But the tally and `think` count every
+  creature that fits, harmless or not.
+- A 10 pm guess at food, gait or fear may always be wrong.
+- The fire, high or low, is a test's only condition.
 - The fire is high for the first three actions, and for the three after it's fed. Banking makes it
   low at once. An action is judged by the fire as the prompt showed it, and that hour's noise is
   recalled under the same fire.
 - Harmless means that it doesn't eat meat, or is the size of a teapot.
 - The storyteller aims for eerie outcomes until midnight, dire ones until 3 am, and then calm ones.
-  It gives up the mood sooner than leave itself too few creatures.
+  It gives up the mood sooner than leave itself too few creatures. Before midnight, its second
+  choice is dire.
 - A noise comes unasked after the actions at 10 pm, 1 am and 4 am. It rules nothing out.
 - A count of the eyes is always exact.
 - The creature can't speak. It knocks a true yes or no to a question about its size, food, gait or
@@ -39,13 +40,14 @@
   storyteller has no topic for are one and the same test.
 - A question about its eyes is a count. But "the eyes" can just mean the creature, as in "What do
   the eyes want?", and where a question is aimed is no part of it.
-- A question about the creature is asked, even if it names a deed. "Can we sing?" is taken as singing.
+- A question about the creature is asked, even if it names a deed. "Can we sing?" is read as singing.
 - A line is read as one thing, which is the first that it names. A greeting or a shout can lead into
   a question, and "wait, throw the bacon" is read as a throw.
 - The whole line has to be plain, so one that names a second thing, or begins with "wait,", is
   offered. So is one with an emoji or a word that isn't in plain English letters.
 - Any friend's name, in any case, is passed over at the start of a line if the rest is an action,
   whoever's turn it is. So with Pat playing, "Pat hides" hides, and "pat it" still goes closer.
+- A line of a million question marks takes no longer to read than a million bytes of words.
 - An answer to an offer may have spaces, periods or exclamation marks around it. "yes?" and
   "yes please" are read afresh.
 - Refusing to do something, or drawing back, as in "look away", takes no time.

@@ -70,8 +70,14 @@ These hold whatever is tried, and in whatever order.
 - The prompt before each action, each hour's paragraphs, what `think` says and the ending are all
   passed on to be printed.
 
-**Where the proofs stop.** They begin where an action is handed to `Night.act`, and end where
-paragraphs are handed to `page.print`. They don't read English, yours or the story's. What a
+**Offers**
+- An offer stands for just the next line. A yes then calls for the action that was offered, a no
+  calls for none, and any other line is read as though there had been no offer.
+- An hour is only spent on the action that the latest line called for, and so never on an offer.
+- Each offer is passed on to be printed, and has the words that `think` would use.
+
+**Where the proofs stop.** They begin once a line has been read as an action, a yes or a no, and end
+where paragraphs are handed to `page.print`. They don't read English, yours or the story's. What a
 creature "would do" is whatever `trials.react` says, and a sentence that said the wrong thing would
 still pass them.
 
@@ -81,6 +87,8 @@ On generated nights, played through the whole program and judged by the printed 
 - That the five lines of possibilities in `think` offer all that fits, and nothing else.
 - That the creature which dawn names did all that was printed, and that the explanations are printed
   whole and in order.
+- That offers leave the story just as it would have been, and that yes does what typing the action
+  plainly does, once.
 
 For every creature, with every action and both states of the fire:
 - That the printed answer to each of the fifteen yes-or-no questions agrees with the description at
@@ -95,6 +103,10 @@ And by samples or examples:
   is measured over 200 nights, and a single night can go against it.
 - Understanding typed lines. Actions are tried in pairs, refused, asked about and aimed elsewhere,
   in a few wordings each. A line is read by its keywords, so an unusual one can still be misread.
+- Which lines are offered. Every action is tried with stray words, with every other action, and after
+  a friend's name. What `help` and this page suggest is tried as it's written.
+- That more than eight names or a blank one are refused, and that punctuation doesn't make a long
+  line slow. A megabyte of short clauses that each have a keyword still takes a few seconds.
 - That the clock moves on, the length of the night, when the fire burns low, when noises come,
   the picture, and that wrapping loses no words.
 
