@@ -49,8 +49,7 @@ fn read(line: Str, names: [Text]) -> Command {
     command = judge(rest)
     if command is :act(_) { return command }
 
-    // Almost anything with a question mark is offered, so a whole question that's plain comes
-    // first.
+    // Almost any rest with a question mark is offered, so a plain question keeps its first word.
     if command is :offer(_) and judge(line) is not :act(:ask(_)) { return command }
   }
 

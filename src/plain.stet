@@ -59,8 +59,7 @@ table companions(deed: Deed) -> Text {
 const addressing = "{asking.speaking}, {asking.shouting}, {asking.greetings}, {aims}, "
   + "you, your, they, if, whether"
 
-// These say how a question may be put, so that "Are you a sock?" doesn't pass for "Do you eat
-// socks?".
+// How a question may be put, so that "Are you a sock?" doesn't pass for "Do you eat socks?".
 const being = "are, is"
 const doing = "do, does, can, will, would"
 
@@ -69,8 +68,9 @@ table question_phrases(question: Question) -> Text {
   :whether(:is_small)       => "{being}, {asking.small_words}, than i am, than me, than us"
   :whether(:eats(appetite)) => "{doing}, {asking.food_phrases(appetite)}, eat, like, want"
   :whether(:moves(gait))    => "{doing}, {being}, {asking.gait_phrases(gait)}"
-  :whether(:fears(fear))    => "{doing}, {being}, {asking.fear_phrases(fear)}, {asking.topic_phrases(:fright)}, of, being, like, mind"
-  :open(topic)              => "{doing}, {being}, {asking.topic_phrases(topic)}, {topic_companions(topic)}"
+  :whether(:fears(fear))    => "{doing}, {being}, {asking.fear_phrases(fear)}, "
+    + "{asking.topic_phrases(:fright)}, of, being, like, mind"
+  :open(topic)              => "{doing}, {being}, {asking.topic_phrases(topic)}, " + topic_companions(topic)
 }
 
 table topic_companions(topic: Topic) -> Str {
