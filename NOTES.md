@@ -6,6 +6,9 @@
   the second isn't understood.
 - **Should a friend's name ever be a deed?** It's only passed over before an action. So with Pat
   playing, "Pat" or "Pat, go!" goes closer at once, as "pat it" does. Those could be offered instead.
+- **What of a friend called Bet, I or We?** A line that begins with "bet" is never an action, so
+  "Bet hides" is refused as a bet, and Bet has to type "hide". "Bet bets it hops" is Bet's. A name
+  before "bet" is always the bettor's, so with a friend called We, "we bet it hops" is that friend's.
 
 ## Rules that must always hold
 1. At least one creature fits everything we've been told so far.
@@ -18,6 +21,11 @@
    tells.
 8. "yes" does exactly what was just offered, once.
 9. Before midnight, no outcome is calm if an eerie or dire one would keep the reserve.
+10. Bets never sway the story. The same seed and actions give the same clues and the same creature,
+    whatever is bet.
+11. A bet that's announced as won or lost is so at dawn.
+12. Each bet is settled once, and a winning one pays just what it was said to be worth, to the friend
+    who placed it.
 
 ## Other rules
 - A night is eight actions, of an hour each. A line that isn't understood takes no time.
@@ -46,7 +54,8 @@
 - The whole line has to be plain, so one that names a second thing, or begins with "wait,", is
   offered. So is one with an emoji or a word that isn't in plain English letters.
 - Any friend's name, in any case, is passed over at the start of a line if the rest is an action,
-  whoever's turn it is. So with Pat playing, "Pat hides" hides, and "pat it" still goes closer.
+  whoever's turn it is, unless the line is a bet. So with Pat playing, "Pat hides" hides, and
+  "pat it" still goes closer.
 - A line of a million question marks takes no longer to read than a million bytes of words.
 - An answer to an offer may have spaces, periods or exclamation marks around it. "yes?" and
   "yes please" are read afresh.
@@ -60,3 +69,13 @@
 - Scraps and firewood never run out.
 - A line brings sleep only if it says nothing else. "Pretend to sleep" takes no time.
 - The end of the input brings dawn, as `sleep` does. `quit` reveals nothing.
+- A bet can't be taken back, so it's placed only if each of its words belongs to one trait or is
+  filler, such as "that" or "it". "I bet it's bigger than a pony" and "I bet it hops about" are
+  refused as naming no trait.
+- A bet may name a food or a fear as a question does, so "it eats bacon" is a bet that it eats meat.
+- A bet drops an offer, even if it's refused.
+- Only a friend's name may come before a bet. With no Zed playing, "Zed bets it hops" isn't a bet.
+- A name that's given twice is one friend for betting, even if one has spaces around it. The prompts
+  still spell it both ways.
+- A bet that only a harmful creature could win is taken, and stays open while one of those fits.
+- Dawn has no list and no totals if every bet was refused.
