@@ -1,0 +1,53 @@
+// The things that think lists about a creature, and that can be bet on.
+import ./creature { Appetite, Bulk, Creature, Eyes, Fear, Gait }
+
+pub type Trait = bulk(Bulk) | eyes(Eyes) | gait(Gait) | appetite(Appetite) | fear(Fear)
+
+// A creature has just one trait for each of its parts.
+pub type Part = bulk | eyes | gait | appetite | fear
+
+pub const all: List<Trait> = Bulk.all.map(bulk => Trait.bulk(bulk))
+  + Eyes.all.map(eyes => Trait.eyes(eyes))
+  + Gait.all.map(gait => Trait.gait(gait))
+  + Appetite.all.map(appetite => Trait.appetite(appetite))
+  + Fear.all.map(fear => Trait.fear(fear))
+
+pub table Trait.part(self) -> Part {
+  :bulk(_)     => :bulk
+  :eyes(_)     => :eyes
+  :gait(_)     => :gait
+  :appetite(_) => :appetite
+  :fear(_)     => :fear
+}
+
+pub fn Part.of(self, beast: Creature) -> Trait {
+  claim result.part() == self
+
+  match self {
+    :bulk => :bulk(beast.bulk)
+    :eyes => :eyes(beast.eyes)
+    :gait => :gait(beast.gait)
+    :appetite => :appetite(beast.appetite)
+    :fear => :fear(beast.fear)
+  }
+}
+
+pub fn Trait.is_true_of(self, beast: Creature) -> Bool {
+  claim result == match self {
+    :bulk(bulk) => beast.bulk == bulk
+    :eyes(eyes) => beast.eyes == eyes
+    :gait(gait) => beast.gait == gait
+    :appetite(appetite) => beast.appetite == appetite
+    :fear(fear) => beast.fear == fear
+  }
+
+  @part().of(beast) == self
+}
+
+pub table Trait.wording(self) -> Text {
+  :bulk(bulk)         => "it's the size of {bulk.likeness}"
+  :eyes(eyes)         => "it has {eyes.name} eyes"
+  :gait(gait)         => "it {gait.name}"
+  :appetite(appetite) => "it eats {appetite.food}"
+  :fear(fear)         => "it fears {fear.cause}"
+}
