@@ -5,6 +5,7 @@ import ./creature { Creature }
 import ./hours { Hour }
 import ./questions
 import ./signs { Dread, Sign }
+import ./traits { Trait }
 import ./trials { Trial }
 
 pub data Clue { hour: Hour, trial: Trial, sign: Sign }
@@ -22,13 +23,26 @@ pub spec fn fits(beast: Creature, clues: [Clue]) -> Bool {
   every clue in clues { sign_of(beast, clue.trial) == clue.sign }
 }
 
-pub type Storyteller { pub readonly clues: List<Clue>, pub readonly suspects: List<Creature> }
+pub spec fn could_be(trait: Trait, clues: [Clue]) -> Bool {
+  any beast: Creature { fits(beast, clues) and trait.is_true_of(beast) }
+}
+
+pub type Storyteller {
+  pub readonly clues: List<Clue>,
+  pub readonly suspects: List<Creature>,
+  past_suspects: List<List<Creature>>,  // Those that there were just before each clue.
+}
   // At least one creature fits everything narrated so far, and relief is still possible.
   claim any beast in @suspects { beast.is_harmless() }
   // The suspects are all of the creatures that fit, and no others.
   claim every beast: Creature { @suspects.has(beast) == fits(beast, @clues) }
   // None is listed twice, so their number is the number of creatures that fit.
   claim @suspects.all_distinct(beast => beast)
+  // The same was true of the suspects before each clue.
+  claim @past_suspects.size == @clues.size
+  claim every at in 0..@clues.size {
+    every beast: Creature { @past_suspects[at].has(beast) == fits(beast, @clues[..at]) }
+  }
   // No two clues give different results for the same test under the same conditions.
   claim every first in @clues {
     every second in @clues {
@@ -39,7 +53,7 @@ pub type Storyteller { pub readonly clues: List<Clue>, pub readonly suspects: Li
 pub fn Storyteller.new() -> Storyteller {
   claim result.clues.is_empty()
 
-  Storyteller { clues: [], suspects: creature.all() }
+  Storyteller { clues: [], suspects: creature.all(), past_suspects: [] }
 }
 
 // Decides what comes of a trial, and holds the rest of the story to it.
@@ -77,9 +91,26 @@ pub fn Storyteller.tell(edit self, trial: Trial, hour: Hour, edit rng: Rng) -> S
 
   outcomes = @harmless_suspects().map(beast => sign_of(beast, trial))
   sign = best_for_story(outcomes, hour, edit rng)
+  @past_suspects.push(@suspects)
   @suspects.retain(beast => sign_of(beast, trial) == sign)
   @clues.push(Clue { hour, trial, sign })
   sign
+}
+
+// Returns the clue that ruled out the last creature with this trait, or none if one still fits.
+pub fn Storyteller.clue_against(self, trait: Trait) -> Clue? {
+  claim never panics
+  claim (result is none) == could_be(trait, @clues)
+  claim if result is some(clue) {
+    any at in 0..@clues.size {
+      @clues[at] == clue and could_be(trait, @clues[..at]) and not could_be(trait, @clues[..at + 1])
+    }
+  }
+
+  if @suspects.any(beast => trait.is_true_of(beast)) { return none }
+  at = @past_suspects.find_last_where(suspects => suspects.any(beast => trait.is_true_of(beast)))
+    else panic("at dusk, it could have any trait")
+  @clues[at]
 }
 
 // Settles on the creature that was out there all along.

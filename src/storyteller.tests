@@ -64,3 +64,20 @@ test "the suspects are the creatures that would have told the same story" (
   expect teller.suspects == fitting
   expect fitting.has(teller.reveal(edit rng))
 }
+
+test "the clue against a trait is the one that ruled out the last creature that has it" (
+  seed: u32,
+  steps: [Step; 8],
+) {
+  choices = all_trials()
+  var teller = Storyteller.new(), rng = random.new(seed), expected = Map<Trait, Clue>()
+  for step in steps {
+    trial = choices[Int(step.which) % choices.size]
+    clue = Clue { hour: step.hour, trial, sign: teller.tell(trial, step.hour, edit rng) }
+    for trait in traits.all {
+      is_possible = teller.suspects.any(beast => trait.is_true_of(beast))
+      if not is_possible and not expected.has(trait) { expected[trait] = clue }
+      expect teller.clue_against(trait) == expected.get(trait)
+    }
+  }
+}
