@@ -3,10 +3,19 @@ import ./asking
 import ./deeds { Deed }
 import ./scraps { Scrap }
 import ./sentence { Sentence, clauses }
+import ./traits { Trait }
 import ./trials { Action }
 
 // Only `act` takes an hour. The Listener makes an `offer` of an action that it isn't sure of.
-pub type Command = act(Action) | offer(Action) | think | help | sleep | quit | unclear(Puzzle)
+pub type Command =
+  | act(Action)
+  | offer(Action)
+  | bet(named: Text?, trait: Trait)  // It has the name of any friend that the line began with.
+  | think
+  | help
+  | sleep
+  | quit
+  | unclear(Puzzle)
 
 // Why a line can't be acted on.
 pub table Puzzle | reply: Str {
@@ -16,6 +25,7 @@ pub table Puzzle | reply: Str {
   no_escape      | "Out there? With that? You think better of it."
   no_sleep       | "If you mean to give up the rest of the night, just type sleep."
   no_question    | "Go on, then. Type the question, just as you would shout it."
+  no_trait       | "Bet on one thing that think lists, as in: I bet it hops."
 }
 
 pub const help = """

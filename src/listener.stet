@@ -1,5 +1,6 @@
 // Hears each line in turn, and asks before an hour is spent on a guess.
 import unicode
+import ./betting
 import ./commands { Command }
 import ./plain
 import ./trials { Action }
@@ -42,9 +43,28 @@ fn answer_in(line: Str) -> Answer? {
   }
 }
 
-// A friend's name that begins the line is passed over, if the rest is an action.
 fn read(line: Str, names: [Text]) -> Command {
-  for name in names.sorted_by(name => -name.size) {  // "Mary Pat" comes before "Mary".
+  longest_first = names.sorted_by(name => -name.size)  // "Mary Pat" comes before "Mary".
+  read_bet(line, longest_first) else read_other(line, longest_first)
+}
+
+// Returns none if the line isn't a bet.
+fn read_bet(line: Str, names: [Text]) -> Command? {
+  for name in names {
+    rest = after_name(line, name) else continue
+    if betting.terms_in(rest) is some(terms) { return bet_on(terms, name) }
+  }
+
+  bet_on(try betting.terms_in(line), none)
+}
+
+fn bet_on(terms: Str, named: Text?) -> Command {
+  if betting.trait_in(terms) is some(trait) { :bet(named, trait) } else { :unclear(:no_trait) }
+}
+
+// A friend's name that begins the line is passed over, if the rest is an action.
+fn read_other(line: Str, names: [Text]) -> Command {
+  for name in names {
     rest = after_name(line, name) else continue
     command = judge(rest)
     if command is :act(_) { return command }

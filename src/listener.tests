@@ -52,6 +52,31 @@ test "any line can be read, whatever the friends are called" (name: Text, rest: 
   _ = read(name + rest, [name])
 }
 
+test "a bet is never an action, whoever makes it" {
+  line = each("bet ", "Pat bets ", "bo: I bet ", "Bet ") + line_for(each(all_actions()))
+  expect read(line, ["Pat", "Bo", "Bet"]) is :bet(_, _) | :unclear(:no_trait)
+}
+
+test "a bet has the name of the friend that it begins with" {
+  names: List<Text> = ["Mary", "Mary Bet", "Bet", "Zoë", "小明"]
+  name = each(names)
+  lead = each("{name} bets", " {unicode.upper(name)}, I bet", "{name} - we bet", "{name}: bet")
+  expect read("{lead} it hops", names) == :bet(name, :gait(:hops))
+  expect read("Mary bet it hops", names) == :bet("Mary", :gait(:hops))
+  expect read(each("bet it hops", "I bet it hops"), names) == :bet(none, :gait(:hops))
+}
+
+test "a stranger's name doesn't begin a bet" {
+  expect read(each("Bob bets it hops", "小明 bets it hops"), ["Bo"]) == :unclear(:unknown)
+}
+
+test "a bet drops an offer, even if it's refused" {
+  var listener = Listener.new()
+  _ = listener.hear("build a trap", [])
+  _ = listener.hear(each("I bet it hops", "bet"), [])
+  expect listener.hear("yes", []) == :unclear(:unknown)
+}
+
 // What help lists under one of its headings, in the order that it lists them.
 fn listed_in_help(heading: Str, next: Str) -> List<Text> {
   (_, some(from_heading)) = commands.help.cut_text("\n  {heading} ") else panic("help has changed")

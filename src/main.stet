@@ -3,6 +3,7 @@ import io
 import printf
 import ./commands
 import ./dawn
+import ./friends
 import ./hours { Hour }
 import ./listener { Listener }
 import ./night { Night }
@@ -39,7 +40,15 @@ fn play(seed: u64, names: [Text]) {
     page.print([listener.offer_text(action)]) called
   }
 
+  // A bet is the one that the latest line made, for the friend that it named or whose turn it is.
+  claim before Night.bet(_, friend, trait) {
+    last Listener.hear returned :bet(named, trait)
+      and last Night.prompt(_, hour, _) returned _
+      and friend == friends.bettor(named, hour, names)
+  }
+
   // What the night has to say is printed.
+  claim after Night.bet(_, _, _) returned reply { page.print([reply]) called }
   claim after Night.act(_, _) returned story { page.print(story) called }
   claim after Night.think(_) returned thoughts { page.print(thoughts) called }
   claim after Night.end(_) returned story { page.print(story) called }
@@ -56,6 +65,7 @@ fn play(seed: u64, names: [Text]) {
     match ear.hear(line.utf8_lossy(), names) {
       :act(action) => page.print(camp.act(action))
       :offer(action) => page.print([listener.offer_text(action)])
+      :bet(named, trait) => page.print([camp.bet(friends.bettor(named, hour, names), trait)])
       :think => page.print(camp.think())
       :help => page.print([commands.help])
       :unclear(puzzle) => page.print([puzzle.reply])

@@ -5,7 +5,7 @@ import ./fire { Fire }
 import ./noises { Noise }
 import ./trials { Action, Trial, all_actions }
 
-fn with_game(scene: fn()) { scenarios.run(main, autostart: false, scene) }
+pub fn with_game(scene: fn()) { scenarios.run(main, autostart: false, scene) }
 
 fn transcript(arguments: Str, input: Str) -> Text {
   outcome = run_command(arguments, input: input)
@@ -14,7 +14,7 @@ fn transcript(arguments: Str, input: Str) -> Text {
 }
 
 // All that's printed from the first prompt on.
-fn dialogue(arguments: Str, input: Str) -> Text {
+pub fn dialogue(arguments: Str, input: Str) -> Text {
   story = transcript(arguments, input)
   story[(story.find_bytes("--- ") else panic("there is always a prompt"))..].trim_end()
 }

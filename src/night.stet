@@ -1,11 +1,14 @@
 // One night at the fire, from dusk to dawn. What it has to say is returned as paragraphs.
 import random { Rng }
+import ./bets { Bet }
 import ./creature { Creature }
 import ./dawn
 import ./fire { Fire }
+import ./friends
 import ./hours { Hour }
 import ./noises { Noise }
 import ./storyteller { Clue, Storyteller }
+import ./traits { Trait }
 import ./trials { Action, Trial }
 
 const hours_of_fuel = 3
@@ -15,6 +18,7 @@ pub type Night {
   pub readonly hour: Hour? = :ten,  // This is none once it's dawn.
   fuel: Size = hours_of_fuel,       // How many more hours the fire will stay high.
   rng: Rng,
+  bets: List<Bet> = [],  // In the order that they were placed.
 }
 
 pub fn Night.new(seed: u64) -> Night { Night { teller: Storyteller.new(), rng: random.new(seed) } }
@@ -31,11 +35,10 @@ pub fn Night.fire(self) -> Fire {
   if @fuel > 0 { :high } else { :low }
 }
 
-// Friends take an hour each, in turn.
 pub fn Night.prompt(self, hour: Hour, names: [Text]) -> Text {
   claim result.starts_with("--- {hour.label}. The fire is {@fire().name}. ")
 
-  who = if names.is_empty() { "What" } else { "{names[Int(hour) % names.size]}, what" }
+  who = if friends.whose_turn(hour, names) is some(name) { "{name}, what" } else { "What" }
   "--- {hour.label}. The fire is {@fire().name}. {who} do you do? ---"
 }
 
@@ -123,6 +126,41 @@ fn tally(had: Size, left: Size) -> Text {
   } else {
     "(That rules out {had - left}. It could still be any of {left} creatures.)"
   }
+}
+
+// Takes a bet or refuses it, and returns the reply.
+pub fn Night.bet(edit self, friend: Text?, trait: Trait) -> Text {
+  claim never panics
+
+  // It takes no time, and doesn't touch the clues, the fire or the storyteller's dice.
+  claim identical(self, Night { ..old self, bets: @bets })
+
+  // It's taken just when it could still go either way, and is the friend's first on that part.
+  spec offered = Bet { friend, trait, worth: bets.worth(trait, old @teller.suspects) }
+  spec is_fair = storyteller.could_be(trait, old @teller.clues)
+    and (any beast: Creature {
+      storyteller.fits(beast, old @teller.clues) and not trait.is_true_of(beast)
+    })
+    and every bet in old @bets { bet.friend != friend or bet.trait.part() != trait.part() }
+  claim @bets == if is_fair { old @bets + [offered] } else { old @bets }
+  claim if is_fair { result == offered.confirmation() }
+
+  if @bets.first_where(bet => bet.friend == friend and bet.trait.part() == trait.part())
+      is some(earlier) {
+    return earlier.reminder()
+  }
+
+  if @teller.clue_against(trait) is some(clue) {
+    return "That can't be. Remember this?\n{clue.recap()}"
+  }
+
+  if @teller.suspects.all(beast => trait.is_true_of(beast)) {
+    return "That much is certain already."
+  }
+
+  placed = Bet { friend, trait, worth: bets.worth(trait, @teller.suspects) }
+  @bets.push(placed)
+  placed.confirmation()
 }
 
 // Goes over the clues, and what they leave open.
