@@ -10,6 +10,19 @@ pub fn worth(trait: Trait, suspects: [Creature]) -> Size {
   Set.of(suspects.map(beast => trait.part().of(beast))).size
 }
 
+pub type Standing = open | won | lost
+
+// This isn't stored, since it follows from the creatures that still fit, harmless or not.
+pub fn standing(trait: Trait, suspects: [Creature]) -> Standing {
+  claim if not suspects.is_empty() {
+    (result == :won) == (every beast in suspects { trait.is_true_of(beast) })
+      and (result == :lost) == (every beast in suspects { not trait.is_true_of(beast) })
+  }
+
+  if not suspects.any(beast => trait.is_true_of(beast)) { return :lost }
+  if suspects.all(beast => trait.is_true_of(beast)) { :won } else { :open }
+}
+
 // Says who did something, as in "Bo wins" or "You win".
 fn Bet.subject(self, after_name: Str, after_you: Str) -> Text {
   if @friend is some(name) { "{name} {after_name}" } else { "You {after_you}" }
@@ -21,4 +34,31 @@ pub fn Bet.confirmation(self) -> Text {
 
 pub fn Bet.reminder(self) -> Text {
   "{@subject("has", "have")} already bet that {@trait.wording()}."
+}
+
+// Returns the paragraph on the bets that were settled as the suspects narrowed, if there are any.
+pub fn announcement(bets: [Bet], had: [Creature], left: [Creature]) -> Text? {
+  claim never panics
+  claim (result is none) == every bet in bets {
+    standing(bet.trait, had) != :open or standing(bet.trait, left) == :open
+  }
+
+  lines = bets.filter(bet => standing(bet.trait, had) == :open).filter_map(bet => bet.news(left))
+  if lines.is_empty() { none } else { lines.join("\n") }
+}
+
+fn Bet.news(self, suspects: [Creature]) -> Text? {
+  match standing(@trait, suspects) {
+    :open => none
+    :won => "{@subject("wins", "win")} {@worth} marshmallows: {@trait.wording()}."
+    :lost => "{@subject("loses", "lose")} the bet that {@trait.wording()}."
+  }
+}
+
+pub fn listing(bets: [Bet], suspects: [Creature]) -> Text {
+  "The bets:\n" + bets.map(bet => "  {bet.entry(suspects)}").join("\n")
+}
+
+fn Bet.entry(self, suspects: [Creature]) -> Text {
+  "{@friend else "You"} bet that {@trait.wording()}, for {@worth}: {standing(@trait, suspects).name}."
 }

@@ -60,3 +60,134 @@ test "a bet names one trait, takes no time, and is a friend's only one on that p
       """
   })
 }
+
+test "friends bet out of turn, and an hour settles their bets before its noise" with scenarios {
+  input = """
+    Bo bets that it is afraid of the dark
+    I bet it has two eyes
+    Bo: I bet it has seven eyes
+    count its eyes
+    we bet it hops
+    think
+    quit
+    """
+  with_game(() => {
+    expect dialogue("--seed 3 Ann Bo", input) == """
+      --- 10 pm. The fire is high. Ann, what do you do? ---
+
+      Bo bets that it fears the dark. That's worth 4 marshmallows.
+
+      --- 10 pm. The fire is high. Ann, what do you do? ---
+
+      Ann bets that it has two eyes. That's worth 3 marshmallows.
+
+      --- 10 pm. The fire is high. Ann, what do you do? ---
+
+      Bo bets that it has seven eyes. That's worth 3 marshmallows.
+
+      --- 10 pm. The fire is high. Ann, what do you do? ---
+
+      You shade your face from the fire, and count. You count 2 eyes. You count
+      again, to be sure: 2.
+
+      (That rules out 640. It could still be any of 320 creatures.)
+
+      Ann wins 3 marshmallows: it has two eyes.
+      Bo loses the bet that it has seven eyes.
+
+      Time passes. Something creaks, and stops, and creaks again.
+
+      --- 11 pm. The fire is high. Bo, what do you do? ---
+
+      Bo bets that it hops. That's worth 4 marshmallows.
+
+      --- 11 pm. The fire is high. Bo, what do you do? ---
+
+      10 pm, by a high fire. You counted its eyes. You count 2 eyes. You count
+      again, to be sure: 2.
+
+      10 pm, by a high fire. Time passed. Something creaks, and stops, and creaks
+      again.
+
+      For all that you know so far:
+        It's the size of a teapot or a sheepdog or a pony or a haystack.
+        It has two eyes.
+        It prowls or hops or slithers or climbs.
+        It eats meat or sweets or socks or spoons or embers.
+        It fears fire or loud noises or the dark or being alone.
+
+      The bets:
+        Bo bet that it fears the dark, for 4: open.
+        Ann bet that it has two eyes, for 3: won.
+        Bo bet that it has seven eyes, for 3: lost.
+        Bo bet that it hops, for 4: open.
+
+      --- 11 pm. The fire is high. Bo, what do you do? ---
+
+      You zip up the tent. Whatever it was, it will never have to decide.
+      """
+  })
+}
+
+test "a bet is refused after a lost one, or if the clues have decided it" with scenarios {
+  input = """
+    I bet it eats meat
+    throw the bacon
+    I bet it eats socks
+    stoke the fire
+    bank the fire
+    I bet it fears fire
+    I bet it fears the dark
+    quit
+    """
+  with_game(() => {
+    expect dialogue("--seed 3", input) == """
+      --- 10 pm. The fire is high. What do you do? ---
+
+      You bet that it eats meat. That's worth 5 marshmallows.
+
+      --- 10 pm. The fire is high. What do you do? ---
+
+      You fling a rasher of bacon out past the edge of the light. You listen for it
+      to land. It never lands.
+
+      (That rules out 648. It could still be any of 312 creatures.)
+
+      You lose the bet that it eats meat.
+
+      Time passes. Something creaks, and stops, and creaks again.
+
+      --- 11 pm. The fire is high. What do you do? ---
+
+      You have already bet that it eats meat.
+
+      --- 11 pm. The fire is high. What do you do? ---
+
+      You heap on wood, and the flames leap up. Fire is meant to keep things away.
+      The eyes come closer.
+
+      (That rules out 180. It could still be any of 132 creatures.)
+
+      --- Midnight. The fire is high. What do you do? ---
+
+      You rake ash over the coals, and the dark takes a step closer. When you can
+      see again, the eyes are just across the fire from you.
+
+      (That rules out 60. It could still be any of 72 creatures.)
+
+      --- 1 am. The fire is low. What do you do? ---
+
+      That can't be. Remember this?
+      11 pm, by a high fire. You fed the fire. Fire is meant to keep things away.
+      The eyes come closer.
+
+      --- 1 am. The fire is low. What do you do? ---
+
+      That much is certain already.
+
+      --- 1 am. The fire is low. What do you do? ---
+
+      You zip up the tent. Whatever it was, it will never have to decide.
+      """
+  })
+}

@@ -59,18 +59,39 @@ pub fn Night.act(edit self, action: Action) -> List<Text> {
     @teller.clues[at].hour == old @hour and @teller.clues[at].trial.fire == (old self).fire()
   }
 
-  // It says what those clues say, with the tally between them, and nothing else.
-  claim result.size == if has_noise { 3 } else { 2 }
+  // It says what those clues say, with the tally and any settled bets between them, and nothing
+  // else.
+  claim result.size
+    == (if has_noise { 3 } else { 2 })
+      + (if bets.announcement(@bets, old @teller.suspects, @teller.suspects) is none {
+        0
+      } else {
+        1
+      })
+
   claim result[0] == narration(@teller.clues[earlier], old @teller.clues)
   claim result[1] == tally(old @teller.suspects.size, @teller.suspects.size)
+  claim if bets.announcement(@bets, old @teller.suspects, @teller.suspects) is some(news) {
+    result[2] == news
+  }
+
   claim if has_noise {
-    result[2] == narration(@teller.clues[earlier + 1], @teller.clues[..earlier + 1])
+    result[result.size - 1] == narration(@teller.clues[earlier + 1], @teller.clues[..earlier + 1])
+  }
+
+  // No bet is changed, and one that's settled stays as it is, so it isn't announced again.
+  claim @bets == old @bets
+  claim every bet in @bets {
+    bets.standing(bet.trait, old @teller.suspects) == :open
+      or bets.standing(bet.trait, old @teller.suspects)
+        == bets.standing(bet.trait, @teller.suspects)
   }
 
   hour = @hour else panic("nobody acts after dawn")
-  had = @teller.suspects.size
+  had = @teller.suspects
   var story: List<Text> = [@narrate(action, hour)]
-  story.push(tally(had, @teller.suspects.size))
+  story.push(tally(had.size, @teller.suspects.size))
+  if bets.announcement(@bets, had, @teller.suspects) is some(news) { story.push(news) }
 
   if hour.has_noise() {
     noise = @rng.choice(Noise.all.filter(noise => noise.dread == hour.mood))
@@ -154,18 +175,17 @@ pub fn Night.bet(edit self, friend: Text?, trait: Trait) -> Text {
     return "That can't be. Remember this?\n{clue.recap()}"
   }
 
-  if @teller.suspects.all(beast => trait.is_true_of(beast)) {
-    return "That much is certain already."
-  }
+  if bets.standing(trait, @teller.suspects) == :won { return "That much is certain already." }
 
   placed = Bet { friend, trait, worth: bets.worth(trait, @teller.suspects) }
   @bets.push(placed)
   placed.confirmation()
 }
 
-// Goes over the clues, and what they leave open.
+// Goes over the clues, what they leave open, and any bets.
 pub fn Night.think(self) -> List<Text> {
   claim every at, clue in @teller.clues { result[at] == clue.recap() }
+  claim if not @bets.is_empty() { result.last() == bets.listing(@bets, @teller.suspects) }
 
   suspects = @teller.suspects
   possibilities = [
@@ -177,7 +197,9 @@ pub fn Night.think(self) -> List<Text> {
     "  It fears {alternatives(suspects, beast => beast.fear.cause)}.",
   ]
 
-  @teller.clues.map(clue => clue.recap()) + [possibilities.join("\n")]
+  var thoughts = @teller.clues.map(clue => clue.recap()) + [possibilities.join("\n")]
+  if not @bets.is_empty() { thoughts.push(bets.listing(@bets, suspects)) }
+  thoughts
 }
 
 fn alternatives(suspects: [Creature], part: fn(Creature) -> Text) -> Text {
