@@ -1,5 +1,6 @@
 // Bets on what the creature is: what they're worth, how they stand, and what's said of them.
 import ./creature { Creature }
+import ./friends
 import ./traits { Trait }
 
 // The friend is none if no names were given.
@@ -61,4 +62,29 @@ pub fn listing(bets: [Bet], suspects: [Creature]) -> Text {
 
 fn Bet.entry(self, suspects: [Creature]) -> Text {
   "{@friend else "You"} bet that {@trait.wording()}, for {@worth}: {standing(@trait, suspects).name}."
+}
+
+// Returns the paragraphs that follow the farewell, once this creature has settled every bet.
+pub fn reckoning(bets: [Bet], beast: Creature, names: [Text]) -> List<Text> {
+  if bets.is_empty() { return [] }
+  [listing(bets, [beast]), totals(bets, beast, names)]
+}
+
+fn totals(bets: [Bet], beast: Creature, names: [Text]) -> Text {
+  if names.is_empty() { return "Marshmallows won: {winnings(none, bets, beast)}." }
+
+  // The sort is stable, so ties stay in the order of turns.
+  ranked = friends.bettors(names).sorted_by(name => -winnings(name, bets, beast))
+  "Marshmallows won: {ranked.map(name => "{name} {winnings(name, bets, beast)}").join(", ")}."
+}
+
+fn winnings(friend: Text?, bets: [Bet], beast: Creature) -> Int {
+  // Each of the friend's own bets that's true pays its worth, once, and no other pays or costs.
+  claim result == bets.sum(bet => {
+    if bet.friend == friend and bet.trait.is_true_of(beast) { bet.worth } else { 0 }
+  })
+
+  bets
+    .filter(bet => bet.friend == friend and standing(bet.trait, [beast]) == :won)
+    .sum(bet => bet.worth)
 }

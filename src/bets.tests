@@ -191,3 +191,194 @@ test "a bet is refused after a lost one, or if the clues have decided it" with s
       """
   })
 }
+
+test "a lone player's open bets are settled after sleep" with scenarios {
+  input = """
+    I bet it eats socks
+    bet it has 3 eyes!
+    throw the bacon
+    I bet it is the size of a pony.
+    Do you eat socks?
+    think
+    sleep
+    """
+  with_game(() => {
+    expect dialogue("--seed 3", input) == """
+      --- 10 pm. The fire is high. What do you do? ---
+
+      You bet that it eats socks. That's worth 5 marshmallows.
+
+      --- 10 pm. The fire is high. What do you do? ---
+
+      You bet that it has three eyes. That's worth 3 marshmallows.
+
+      --- 10 pm. The fire is high. What do you do? ---
+
+      You fling a rasher of bacon out past the edge of the light. You listen for it
+      to land. It never lands.
+
+      (That rules out 648. It could still be any of 312 creatures.)
+
+      Time passes. Something creaks, and stops, and creaks again.
+
+      --- 11 pm. The fire is high. What do you do? ---
+
+      You bet that it's the size of a pony. That's worth 4 marshmallows.
+
+      --- 11 pm. The fire is high. What do you do? ---
+
+      "Do you eat socks?" you shout. "Knock once for yes, twice for no!" A knock. A
+      long, long wait. Another. No.
+
+      (That rules out 78. It could still be any of 234 creatures.)
+
+      You lose the bet that it eats socks.
+
+      --- Midnight. The fire is high. What do you do? ---
+
+      10 pm, by a high fire. You threw the bacon. You listen for it to land. It
+      never lands.
+
+      10 pm, by a high fire. Time passed. Something creaks, and stops, and creaks
+      again.
+
+      11 pm, by a high fire. You shouted, "Do you eat socks?" A knock. A long, long
+      wait. Another. No.
+
+      For all that you know so far:
+        It's the size of a teapot or a sheepdog or a pony or a haystack.
+        It has seven or two or three eyes.
+        It prowls or hops or slithers or climbs.
+        It eats sweets or spoons or embers.
+        It fears fire or loud noises or the dark or being alone.
+
+      The bets:
+        You bet that it eats socks, for 5: lost.
+        You bet that it has three eyes, for 3: open.
+        You bet that it's the size of a pony, for 4: open.
+
+      --- Midnight. The fire is high. What do you do? ---
+
+      Somehow, watched all the while, you fall asleep.
+
+      --- Dawn ---
+
+      The dark thins to gray, the gray to green, and there it is, blinking: the
+      Common Lonesome Spoonprowler.
+
+            .^-----------------^.
+            (   O O O O O O O   )
+            (        \\_/        )
+            (                   )
+            'UU_______________UU'
+
+      It is the size of a sheepdog, and it has seven eyes. It prowls on four soft
+      feet, eats nothing but spoons, and is terribly afraid of being alone.
+
+      And all at once, the night makes sense.
+
+      10 pm, by a high fire. You threw the bacon. You listen for it to land. It
+      never lands.
+          With seven eyes it never misses a catch. It had no idea what to do next.
+
+      10 pm, by a high fire. Time passed. Something creaks, and stops, and creaks
+      again.
+          It was trying out your spare camp chair, which it just fits.
+
+      11 pm, by a high fire. You shouted, "Do you eat socks?" A knock. A long, long
+      wait. Another. No.
+          It was proud to know the answer: it eats spoons.
+
+      It gives the camp one last look, in case of spoons. Then it nods to you, as
+      one does to a neighbor, and goes home to bed.
+
+      The bets:
+        You bet that it eats socks, for 5: lost.
+        You bet that it has three eyes, for 3: lost.
+        You bet that it's the size of a pony, for 4: lost.
+
+      Marshmallows won: 0.
+      """
+  })
+}
+
+test "a name that's given twice is one friend, and ties go in the order of turns" with scenarios {
+  input = """
+    Bo bets it has two eyes
+    ANN bets it has two eyes
+    count its eyes
+    I bet it has three eyes
+    Cy bets it has seven eyes
+    """
+  with_game(() => {
+    expect dialogue("--seed 3 Cy Ann Bo ann", input) == """
+      --- 10 pm. The fire is high. Cy, what do you do? ---
+
+      Bo bets that it has two eyes. That's worth 3 marshmallows.
+
+      --- 10 pm. The fire is high. Cy, what do you do? ---
+
+      Ann bets that it has two eyes. That's worth 3 marshmallows.
+
+      --- 10 pm. The fire is high. Cy, what do you do? ---
+
+      You shade your face from the fire, and count. You count 2 eyes. You count
+      again, to be sure: 2.
+
+      (That rules out 640. It could still be any of 320 creatures.)
+
+      Bo wins 3 marshmallows: it has two eyes.
+      Ann wins 3 marshmallows: it has two eyes.
+
+      Time passes. Something creaks, and stops, and creaks again.
+
+      --- 11 pm. The fire is high. Ann, what do you do? ---
+
+      Ann has already bet that it has two eyes.
+
+      --- 11 pm. The fire is high. Ann, what do you do? ---
+
+      That can't be. Remember this?
+      10 pm, by a high fire. You counted its eyes. You count 2 eyes. You count
+      again, to be sure: 2.
+
+      --- 11 pm. The fire is high. Ann, what do you do? ---
+
+      Somehow, watched all the while, you fall asleep.
+
+      --- Dawn ---
+
+      The dark thins to gray, the gray to green, and there it is, blinking: the
+      Greater Flinching Sugarprowler.
+
+            .^-----------^.
+            (     O O     )
+            (     \\_/     )
+            (             )
+            (             )
+            'UU_________UU'
+
+      It is the size of a pony, and it has two eyes. It prowls on four soft feet,
+      eats nothing but sweets, and is terribly afraid of loud noises.
+
+      And all at once, the night makes sense.
+
+      10 pm, by a high fire. You counted its eyes. You count 2 eyes. You count
+      again, to be sure: 2.
+          You counted right. It has two, and it is vain about them.
+
+      10 pm, by a high fire. Time passed. Something creaks, and stops, and creaks
+      again.
+          It was leaning its weight on a birch, and trying to look casual.
+
+      It gives the camp one last look, in case of sweets. Then it nods to you, as
+      one does to a neighbor, and goes home to bed.
+
+      The bets:
+        Bo bet that it has two eyes, for 3: won.
+        Ann bet that it has two eyes, for 3: won.
+
+      Marshmallows won: Ann 3, Bo 3, Cy 0.
+      """
+  })
+}

@@ -13,6 +13,11 @@ pub fn bettor(named: Text?, hour: Hour, names: [Text]) -> Text? {
   first_spelling(name, names)
 }
 
+// Everyone who can bet, once each, in the order of turns.
+pub fn bettors(names: [Text]) -> List<Text> {
+  Set.of(names.map(name => first_spelling(name, names))).keys()
+}
+
 // For betting, a name that's given twice, in any case, is one friend.
 fn first_spelling(name: Str, names: [Text]) -> Text {
   names.first_where(other => unicode.name_key(other) == unicode.name_key(name))
@@ -27,3 +32,5 @@ test bettor {
   "ZOË", :ten, ["Bo", "Zoë", "ZOË", "Zoe"] => "Zoë"
   "Zoe", :ten, ["Bo", "Zoë", "ZOË", "Zoe"] => "Zoe"
 }
+
+expect bettors(["Cy", "Ann", "Bo", "ann", "Cy"]) == ["Cy", "Ann", "Bo"]

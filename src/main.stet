@@ -51,7 +51,7 @@ fn play(seed: u64, names: [Text]) {
   claim after Night.bet(_, _, _) returned reply { page.print([reply]) called }
   claim after Night.act(_, _) returned story { page.print(story) called }
   claim after Night.think(_) returned thoughts { page.print(thoughts) called }
-  claim after Night.end(_) returned story { page.print(story) called }
+  claim after Night.end(_, _) returned story { page.print(story) called }
 
   // Dawn always comes, unless the campers quit or their input can't be read.
   claim if succeeds { Night.end called or last Listener.hear returned :quit }
@@ -81,7 +81,7 @@ fn play(seed: u64, names: [Text]) {
     page.print(["Somehow, watched all the while, you fall asleep."])
   }
 
-  page.print(camp.end())
+  page.print(camp.end(names))
 }
 
 fn main() -> u8 {

@@ -206,10 +206,22 @@ fn alternatives(suspects: [Creature], part: fn(Creature) -> Text) -> Text {
   Set.of(suspects.map(part)).keys().join(" or ")
 }
 
-pub fn Night.end(edit self) -> List<Text> {
+pub fn Night.end(edit self, names: [Text]) -> List<Text> {
   // The ending is that of the creature that the storyteller settled on, and of the whole record.
-  claim any Storyteller.reveal returned beast { result == dawn.tell(beast, old @teller.clues) }
+  claim any Storyteller.reveal returned beast {
+    result == dawn.tell(beast, old @teller.clues) + bets.reckoning(old @bets, beast, names)
+  }
+
+  // That creature leaves no bet open, and bears out each one that was won or lost in the night.
+  claim any Storyteller.reveal returned beast {
+    every bet in old @bets {
+      bets.standing(bet.trait, [beast]) != :open
+        and (bets.standing(bet.trait, old @teller.suspects) == :open
+          or bets.standing(bet.trait, old @teller.suspects) == bets.standing(bet.trait, [beast]))
+    }
+  }
 
   @hour = none
-  dawn.tell(@teller.reveal(edit @rng), @teller.clues)
+  beast = @teller.reveal(edit @rng)
+  dawn.tell(beast, @teller.clues) + bets.reckoning(@bets, beast, names)
 }
