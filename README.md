@@ -24,6 +24,25 @@ And if you then `sleep`, dawn brings the Common Lonesome Spoondangler, and the t
     It was up a tree, and the bacon landed on its head. It wore it for a
     while.
 
+## Betting marshmallows
+You can bet on what it is, which takes no time. Begin a line with "bet", "bets", "I bet" or "we bet",
+and name one thing that `think` lists: "it's the size of a pony", "it has three eyes", "it hops",
+"it eats socks" or "it fears the dark". The bet belongs to the friend whose name comes first, or else
+to whoever's turn it is. With `--seed 3 Ann Bo`, `Bo bets it has two eyes` gets this:
+
+    Bo bets that it has two eyes. That's worth 3 marshmallows.
+
+A bet is worth as many marshmallows as `think` has choices for that part, so early bets win the most.
+Each friend gets one bet on each of the five parts, and can't bet on what the clues have already
+decided. A bet is won once every creature that fits has the trait, and lost once none has. Losing
+costs nothing. If Ann now types `count its eyes`, this comes after the tally:
+
+    Bo wins 3 marshmallows: it has two eyes.
+
+`think` lists the bets. Dawn settles those that are still open, and adds up the winnings:
+
+    Marshmallows won: Bo 3, Ann 0.
+
 ## When the storyteller isn't sure
 A line is read by its keywords. It's acted on at once only if each of its words belongs to that
 action, or is filler, such as "we", "the", "some", "it" or "please". Otherwise the reading is offered
@@ -121,4 +140,6 @@ No rule is left to a check at run time.
 | night, dawn | The turns, and the ending |
 | commands, asking, sentence | Reading a typed line |
 | listener, plain | Whether to act on that reading or offer it, and the answer to an offer |
+| traits, betting | What can be bet on, and reading a bet |
+| bets, friends | A bet's worth, how it stands and what it pays, and whose it is |
 | main, page | Input and output |

@@ -37,6 +37,7 @@ pub const help = """
     or        sing, bang the pans, hide, stoke the fire, bank the fire
   These take no time: think (go over the clues), help, sleep (skip to dawn),
   and quit (never find out).
+  You can also bet on what it is: I bet it hops. Early bets win the most.
   """
 
 // What a sentence can set out to do.

@@ -101,6 +101,13 @@ test "all that help suggests is acted on at once" {
   for deed in deeds { expect read(deed, []) is :act(_) }
 }
 
+test "help ends with a bet that can be placed" {
+  expect commands.help.ends_with(
+    "out).\nYou can also bet on what it is: I bet it hops. Early bets win the most."
+  )
+  expect read("I bet it hops.", []) == :bet(none, :gait(:hops))
+}
+
 const readme: [u8] = embed "../README.md"
 
 test "all that README.md suggests is acted on at once" {
