@@ -1,5 +1,7 @@
 import server/scenarios
-import ./main { dialogue, with_game }
+import ./commands { line_for }
+import ./trials
+import ./main { Scene, actions_for, dialogue, scenes, transcript, with_game }
 
 test "a bet names one trait, takes no time, and is a friend's only one on that part"
     with scenarios {
@@ -389,5 +391,442 @@ test "the README's example is what's printed" with scenarios {
     expect story.contains("\nBo bets that it has two eyes. That's worth 3 marshmallows.\n")
     expect story.contains("creatures.)\n\nBo wins 3 marshmallows: it has two eyes.\n")
     expect story.ends_with("\nMarshmallows won: Bo 3, Ann 0.")
+  })
+}
+
+test "a bet stays open while only harmful creatures could win it" with scenarios {
+  input = """
+    I bet it eats meat
+    Are you big?
+    think
+    sleep
+    """
+  with_game(() => {
+    expect dialogue("--seed 3", input) == """
+      --- 10 pm. The fire is high. What do you do? ---
+
+      You bet that it eats meat. That's worth 5 marshmallows.
+
+      --- 10 pm. The fire is high. What do you do? ---
+
+      "Are you bigger than I am?" you shout. "Knock once for yes, twice for no!" One
+      knock, slow and heavy. Yes.
+
+      (That rules out 480. It could still be any of 480 creatures.)
+
+      Time passes. There is a slow scratching, like a fingernail on a door.
+
+      --- 11 pm. The fire is high. What do you do? ---
+
+      10 pm, by a high fire. You shouted, "Are you bigger than I am?" One knock,
+      slow and heavy. Yes.
+
+      10 pm, by a high fire. Time passed. There is a slow scratching, like a
+      fingernail on a door.
+
+      For all that you know so far:
+        It's the size of a pony or a haystack.
+        It has two or three or seven eyes.
+        It prowls or hops or slithers or climbs.
+        It eats meat or sweets or socks or spoons or embers.
+        It fears fire or loud noises or the dark or being alone.
+
+      The bets:
+        You bet that it eats meat, for 5: open.
+
+      --- 11 pm. The fire is high. What do you do? ---
+
+      Somehow, watched all the while, you fall asleep.
+
+      --- Dawn ---
+
+      The dark thins to gray, the gray to green, and there it is, blinking: the
+      Greater Lonesome Sockslinker.
+
+            .-----------------------.
+            (     O O O O O O O     )
+            (          \\_/          )
+            (                       )
+            (                       )
+            '~~~~~~~~~~~~~~~~~~~~~~~'
+
+      It is the size of a pony, and it has seven eyes. It slithers on its belly,
+      eats nothing but socks, and is terribly afraid of being alone.
+
+      And all at once, the night makes sense.
+
+      10 pm, by a high fire. You shouted, "Are you bigger than I am?" One knock,
+      slow and heavy. Yes.
+          It was proud to know the answer: it is the size of a pony.
+
+      10 pm, by a high fire. Time passed. There is a slow scratching, like a
+      fingernail on a door.
+          It slithers, so when it has an itch, it has to go and find a stump.
+
+      It gives the camp one last look, in case of socks. Then it nods to you, as one
+      does to a neighbor, and goes home to bed.
+
+      The bets:
+        You bet that it eats meat, for 5: lost.
+
+      Marshmallows won: 0.
+      """
+  })
+}
+
+test "the last hour's bets are announced, and dawn settles the rest" with scenarios {
+  input = """
+    I bet it slithers
+    Bo bets it eats spoons
+    Cy bets it fears fire
+    Do you hop?
+    Do you eat socks?
+    Cy bets it eats embers
+    Do you climb?
+    Bo bets it prowls
+    sing
+    throw a spoon
+    Ann bets it has seven eyes
+    Do you prowl?
+    look
+    count its eyes
+    """
+  with_game(() => {
+    expect dialogue("--seed 5 Ann Bo Cy", input) == """
+      --- 10 pm. The fire is high. Ann, what do you do? ---
+
+      Ann bets that it slithers. That's worth 4 marshmallows.
+
+      --- 10 pm. The fire is high. Ann, what do you do? ---
+
+      Bo bets that it eats spoons. That's worth 5 marshmallows.
+
+      --- 10 pm. The fire is high. Ann, what do you do? ---
+
+      Cy bets that it fears fire. That's worth 4 marshmallows.
+
+      --- 10 pm. The fire is high. Ann, what do you do? ---
+
+      "Do you hop?" you shout. "Knock once for yes, twice for no!" A knock. A long,
+      long wait. Another. No.
+
+      (That rules out 240. It could still be any of 720 creatures.)
+
+      Time passes. There is a slow scratching, like a fingernail on a door.
+
+      --- 11 pm. The fire is high. Bo, what do you do? ---
+
+      "Do you eat socks?" you shout. "Knock once for yes, twice for no!" A knock. A
+      long, long wait. Another. No.
+
+      (That rules out 144. It could still be any of 576 creatures.)
+
+      --- Midnight. The fire is high. Cy, what do you do? ---
+
+      Cy bets that it eats embers. That's worth 4 marshmallows.
+
+      --- Midnight. The fire is high. Cy, what do you do? ---
+
+      "Do you climb?" you shout. "Knock once for yes, twice for no!" One knock, slow
+      and heavy. Yes.
+
+      (That rules out 384. It could still be any of 192 creatures.)
+
+      Ann loses the bet that it slithers.
+
+      --- 1 am. The fire is low. Ann, what do you do? ---
+
+      That can't be. Remember this?
+      Midnight, by a high fire. You shouted, "Do you climb?" One knock, slow and
+      heavy. Yes.
+
+      --- 1 am. The fire is low. Ann, what do you do? ---
+
+      You start a song. It comes out higher than you meant it to. A howl rises over
+      the second verse, and goes on long after you've stopped.
+
+      (That rules out 96. It could still be any of 96 creatures.)
+
+      Time passes. You hear digging. It goes on for about as long as a grave would
+      take.
+
+      --- 2 am. The fire is low. Bo, what do you do? ---
+
+      You send a tin spoon spinning into the trees. Metal shrieks on something hard.
+      It sounds like a blade being sharpened.
+
+      (That rules out 60. It could still be any of 36 creatures.)
+
+      --- 3 am. The fire is low. Cy, what do you do? ---
+
+      Ann bets that it has seven eyes. That's worth 3 marshmallows.
+
+      --- 3 am. The fire is low. Cy, what do you do? ---
+
+      "Do you prowl?" you shout. "Knock once for yes, twice for no!" A knock. A
+      long, long wait. Another. No. Still, it has had all night to get you, and here
+      you are.
+
+      (It could still be any of 36 creatures.)
+
+      --- 4 am. The fire is low. Ann, what do you do? ---
+
+      You stare into the dark until it starts to have edges. There is a shape behind
+      the eyes. It goes up, and up. But the stars are thinning, and you find that
+      you're more curious than afraid.
+
+      (It could still be any of 36 creatures.)
+
+      Time passes. Something croons a few wandering notes, over and over, to itself.
+
+      --- 5 am. The fire is low. Bo, what do you do? ---
+
+      You shade your face from the fire, and count. You count 3 eyes. You count
+      again, to be sure: 3. A few hours ago, that would have frozen your blood. Now
+      you almost smile.
+
+      (That rules out 28. It could still be any of 8 creatures.)
+
+      Bo wins 5 marshmallows: it eats spoons.
+      Cy loses the bet that it eats embers.
+      Ann loses the bet that it has seven eyes.
+
+      --- Dawn ---
+
+      The dark thins to gray, the gray to green, and there it is, blinking: the
+      Greater Flame-Shy Spoondangler.
+
+            ========@========
+            .-------|-------.
+            (     O O O     )
+            (      \\_/      )
+            (               )
+            (               )
+            '_______________'
+
+      It is the size of a pony, and it has three eyes. It climbs from tree to tree,
+      eats nothing but spoons, and is terribly afraid of fire.
+
+      And all at once, the night makes sense.
+
+      10 pm, by a high fire. You shouted, "Do you hop?" A knock. A long, long wait.
+      Another. No.
+          It was proud to know the answer: it climbs from tree to tree.
+
+      10 pm, by a high fire. Time passed. There is a slow scratching, like a
+      fingernail on a door.
+          It was sliding down its tree, very gradually, and hoping that nobody would
+          notice.
+
+      11 pm, by a high fire. You shouted, "Do you eat socks?" A knock. A long, long
+      wait. Another. No.
+          It was proud to know the answer: it eats spoons.
+
+      Midnight, by a high fire. You shouted, "Do you climb?" One knock, slow and
+      heavy. Yes.
+          It was proud to know the answer: it climbs from tree to tree.
+
+      1 am, by a low fire. You sang. A howl rises over the second verse, and goes on
+      long after you've stopped.
+          It was joining in. With its big lungs, it can hold a note, though not a
+          tune.
+
+      1 am, by a low fire. Time passed. You hear digging. It goes on for about as
+      long as a grave would take.
+          It loves spoons, and had heard that metal comes out of the ground.
+
+      2 am, by a low fire. You threw a spoon. Metal shrieks on something hard. It
+      sounds like a blade being sharpened.
+          It loves spoons. It starts at the handle, and saves the bowl for last.
+
+      3 am, by a low fire. You shouted, "Do you prowl?" A knock. A long, long wait.
+      Another. No.
+          It was proud to know the answer: it climbs from tree to tree.
+
+      4 am, by a low fire. You looked. There is a shape behind the eyes. It goes up,
+      and up.
+          Most of that was its tree.
+
+      4 am, by a low fire. Time passed. Something croons a few wandering notes, over
+      and over, to itself.
+          It sings when it's feeling braver. That one is about spoons.
+
+      5 am, by a low fire. You counted its eyes. You count 3 eyes. You count again,
+      to be sure: 3.
+          You counted right. It has three, and it is vain about them.
+
+      You gave it just what it likes best. It follows you all the way back to the
+      road, and is very hard to explain to the bus driver.
+
+      The bets:
+        Ann bet that it slithers, for 4: lost.
+        Bo bet that it eats spoons, for 5: won.
+        Cy bet that it fears fire, for 4: won.
+        Cy bet that it eats embers, for 4: lost.
+        Ann bet that it has seven eyes, for 3: lost.
+
+      Marshmallows won: Bo 5, Cy 4, Ann 0.
+      """
+  })
+}
+
+// The rest is a plain model of betting. It goes by the printed page and by dawn's descriptions, and
+// shares no code with the bets.
+
+// How each part is put in a bet and in a description, and its choices.
+const parts: List<(Text, Text, Text)> = [
+  ("it's the size of _", "size of _,", "a teapot, a sheepdog, a pony, a haystack"),
+  ("it has _ eyes", "it has _ eyes", "two, three, seven"),
+  ("it _", "It _", "prowls, hops, slithers, climbs"),
+  ("it eats _", "nothing but _", "meat, sweets, socks, spoons, embers"),
+  ("it fears _", "afraid of _", "fire, loud noises, the dark, being alone"),
+]
+
+data Choice { part: Int, words: Text, telltale: Text }
+
+fn choices() -> List<Choice> {
+  var found = List<Choice>()
+  for part, (words, telltale, options) in parts {
+    for option in options.split_text(", ") {
+      found.push(Choice {
+        part,
+        words: words.replace("_", option),
+        telltale: telltale.replace("_", option),
+      })
+    }
+  }
+
+  found
+}
+
+fn Choice.holders(self, possible: [Text]) -> Int {
+  possible.count(text => text.contains(@telltale))
+}
+
+data Slip { who: Text, choice: Choice, worth: Int, state: Text = "open" }
+
+data Model {
+  possible: List<Text>,  // The descriptions of the creatures that fit.
+  slips: List<Slip> = [],
+  clues_against: Map<Text, Text> = Map(),  // By the words of a bet.
+}
+
+// The model speaks of "You" as it would of a friend, and this mends the grammar.
+fn mended(reply: Str) -> Text {
+  reply
+    .replace("You bets", "You bet")
+    .replace("You has", "You have")
+    .replace("You wins", "You win")
+    .replace("You loses", "You lose")
+}
+
+fn Model.place(edit self, who: Text, choice: Choice) -> Text {
+  for slip in @slips {
+    if slip.who == who and slip.choice.part == choice.part {
+      return mended("{who} has already bet that {slip.choice.words}.")
+    }
+  }
+
+  if @clues_against.get(choice.words) is some(clue) {
+    return "That can't be. Remember this? {clue}"
+  }
+
+  if choice.holders(@possible) == @possible.size { return "That much is certain already." }
+
+  worth = choices().count(other => other.part == choice.part and other.holders(@possible) > 0)
+  @slips.push(Slip { who, choice, worth })
+  mended("{who} bets that {choice.words}. That's worth {worth} marshmallows.")
+}
+
+// Returns the announcement, which is empty if nothing is settled.
+fn Model.settle(edit self, possible: List<Text>, clue: Str) -> Text {
+  @possible = possible
+  for choice in choices() {
+    if choice.holders(possible) == 0 { _ = @clues_against.get_or_insert(choice.words, clue) }
+  }
+
+  var lines = List<Text>()
+  for edit slip in @slips {
+    if slip.state != "open" { continue }
+    if slip.choice.holders(possible) == possible.size {
+      slip.state = "won"
+      lines.push("{slip.who} wins {slip.worth} marshmallows: {slip.choice.words}.")
+    } else if slip.choice.holders(possible) == 0 {
+      slip.state = "lost"
+      lines.push("{slip.who} loses the bet that {slip.choice.words}.")
+    }
+  }
+
+  mended(lines.join(" "))
+}
+
+fn Model.list(self) -> Text {
+  entries =
+    @slips.map(slip => "{slip.who} bet that {slip.choice.words}, for {slip.worth}: {slip.state}.")
+  "The bets: {entries.join(" ")}"
+}
+
+fn Model.totals(self, players: [Text]) -> Text {
+  var entries = List<Text>()
+  for total in reverse 0..=20 {
+    for who in players {
+      won = @slips.filter(slip => slip.who == who and slip.state == "won").sum(slip => slip.worth)
+      if won == total { entries.push("{who} {total}".trim_prefix("You ")) }
+    }
+  }
+
+  "Marshmallows won: {entries.join(", ")}."
+}
+
+data Wager { hour: u8, by: u8, choice: u8 }
+
+test "a night with bets is the night without them, and what the model says of the bets" (
+  seed: u32,
+  picks: [u8; 8],
+  wagers: [Wager; 20],
+  is_alone: Bool,
+  sleeps_early: Bool,
+) with scenarios {
+  arguments = "--seed {seed}" + if is_alone { "" } else { " Cy Ann CY Bo" }
+  turns: List<Text> = if is_alone { ["You"] } else { ["Cy", "Ann", "Cy", "Bo"] }
+  actions = actions_for(picks[..if sleeps_early { 3 } else { 8 }])
+  with_game(() => {
+    unswayed =
+      scenes(transcript(arguments, actions.map(action => "think\n{line_for(action)}\n").join("")))
+    var possible = creature.all(), input = "", expected = List<Scene>()
+    var model = Model { possible: possible.map(beast => beast.description()) }
+    for at, action in actions {
+      var thinking = unswayed[2 * at], acting = unswayed[2 * at + 1]
+      for wager in wagers.filter(wager => Int(wager.hour) % actions.size == at) {
+        choice = choices()[Int(wager.choice) % choices().size]
+        named = if is_alone { none } else { turns.get(Int(wager.by) % 6) }
+        input.add("{named else "I"} bet {choice.words}\n")
+        reply = model.place(named else turns[at % turns.size], choice)
+        expected.push(Scene { heading: acting.heading, paragraphs: [reply] })
+      }
+
+      if not model.slips.is_empty() { thinking.paragraphs.push(model.list()) }
+
+      possible = acting.narrow(possible, action)
+      sign = trials.react(possible[0], trials.Trial { action, fire: acting.fire() }).sign
+      clue = "{acting.dateline()} {action.recap()} {sign.text()}"
+      news = model.settle(possible.map(beast => beast.description()), clue)
+      if not news.is_empty() { acting.paragraphs.insert(2, news) }
+
+      input.add("think\n{line_for(action)}\n")
+      expected += [thinking, acting]
+    }
+
+    expected.extend(unswayed[2 * actions.size..])
+    edit ending = expected[expected.size - 1].paragraphs
+    description = ending[2]
+    for slip in model.slips.filter(slip => slip.state != "open") {
+      expect description.contains(slip.choice.telltale) == (slip.state == "won")
+    }
+
+    _ = model.settle([description], "")
+    if not model.slips.is_empty() { ending += [model.list(), model.totals(Set.of(turns).keys())] }
+
+    expect scenes(transcript(arguments, input)) == expected
   })
 }

@@ -7,7 +7,7 @@ import ./trials { Action, Trial, all_actions }
 
 pub fn with_game(scene: fn()) { scenarios.run(main, autostart: false, scene) }
 
-fn transcript(arguments: Str, input: Str) -> Text {
+pub fn transcript(arguments: Str, input: Str) -> Text {
   outcome = run_command(arguments, input: input)
   expect outcome.exit_code == 0 and outcome.stderr == ""
   outcome.stdout
@@ -274,9 +274,9 @@ test "the fire can be tended, and banked down" with scenarios {
 // The rest of these tests go by the printed page alone, as a suspicious player would.
 
 // A prompt or the dawn, and the paragraphs below it, each joined into one line.
-data Scene { heading: Text, paragraphs: List<Text> }
+pub data Scene { heading: Text, paragraphs: List<Text> }
 
-fn scenes(story: Str) -> List<Scene> {
+pub fn scenes(story: Str) -> List<Scene> {
   var found = List<Scene>()
   for wrapped in story.split_text("\n\n") {
     paragraph = wrapped.words().list().join(" ")
@@ -290,17 +290,17 @@ fn scenes(story: Str) -> List<Scene> {
   found
 }
 
-fn Scene.fire(self) -> Fire {
+pub fn Scene.fire(self) -> Fire {
   if @heading.contains("The fire is high.") { :high } else { :low }
 }
 
-fn actions_for(picks: [u8]) -> List<Action> {
+pub fn actions_for(picks: [u8]) -> List<Action> {
   choices = all_actions()
   picks.map(pick => choices[Int(pick) % choices.size])
 }
 
 // The creatures that would have done what the scene says came of the action.
-fn Scene.narrow(self, possible: [Creature], action: Action) -> List<Creature> {
+pub fn Scene.narrow(self, possible: [Creature], action: Action) -> List<Creature> {
   trial = Trial { action, fire: @fire() }
   possible.filter(beast => @paragraphs[0].contains(trials.react(beast, trial).sign.text()))
 }
@@ -413,7 +413,7 @@ fn Scene.events(self, action: Action) -> List<Action> {
 }
 
 // How a clue from this scene should begin when it's recalled, such as "10 pm, by a high fire."
-fn Scene.dateline(self) -> Text {
+pub fn Scene.dateline(self) -> Text {
   "{@heading.trim_prefix("--- ").cut('.').0}, by a {@fire().name} fire."
 }
 
