@@ -1,3 +1,4 @@
+import random
 import server/scenarios
 import ./commands { line_for }
 import ./trials
@@ -778,18 +779,14 @@ fn Model.totals(self, players: [Text]) -> Text {
   "Marshmallows won: {entries.join(", ")}."
 }
 
-data Wager { hour: u8, by: u8, choice: u8 }
-
-test "a night with bets is the night without them, and what the model says of the bets" (
-  seed: u32,
-  picks: [u8; 8],
-  wagers: [Wager; 20],
-  is_alone: Bool,
-  sleeps_early: Bool,
-) with scenarios {
+test "a night with bets is the night without them, and what the model says of the bets" (seed: u32)
+    with scenarios {
+  is_alone = each(false, true)
+  hours = each(3, 8)
+  var rng = random.new(seed)  // Generated lists lean toward the same few bets and actions.
   arguments = "--seed {seed}" + if is_alone { "" } else { " Cy Ann CY Bo" }
   turns: List<Text> = if is_alone { ["You"] } else { ["Cy", "Ann", "Cy", "Bo"] }
-  actions = actions_for(picks[..if sleeps_early { 3 } else { 8 }])
+  actions = actions_for(List.filled_by(hours, _ => u8(rng.below(256))))
   with_game(() => {
     unswayed =
       scenes(transcript(arguments, actions.map(action => "think\n{line_for(action)}\n").join("")))
@@ -797,9 +794,9 @@ test "a night with bets is the night without them, and what the model says of th
     var model = Model { possible: possible.map(beast => beast.description()) }
     for at, action in actions {
       var thinking = unswayed[2 * at], acting = unswayed[2 * at + 1]
-      for wager in wagers.filter(wager => Int(wager.hour) % actions.size == at) {
-        choice = choices()[Int(wager.choice) % choices().size]
-        named = if is_alone { none } else { turns.get(Int(wager.by) % 6) }
+      for _ in 0..rng.below(6) {
+        choice = choices()[rng.below(choices().size)]
+        named = if is_alone { none } else { turns.get(rng.below(6)) }
         input.add("{named else "I"} bet {choice.words}\n")
         reply = model.place(named else turns[at % turns.size], choice)
         expected.push(Scene { heading: acting.heading, paragraphs: [reply] })
