@@ -20,6 +20,8 @@ pub type Night {
   rng: Rng,
   bets: List<Bet> = [],  // In the order that they were placed.
 }
+  // No friend has two bets on one part, so none can be paid twice for it.
+  claim @bets.all_distinct(bet => (bet.friend, bet.trait.part()))
 
 pub fn Night.new(seed: u64) -> Night { Night { teller: Storyteller.new(), rng: random.new(seed) } }
 
@@ -224,4 +226,25 @@ pub fn Night.end(edit self, names: [Text]) -> List<Text> {
   @hour = none
   beast = @teller.reveal(edit @rng)
   dawn.tell(beast, @teller.clues) + bets.reckoning(@bets, beast, names)
+}
+
+// Bets never sway the story. Placing one changes only the list of bets, and these two say that the
+// list makes no difference to an hour, or to the dawn. They're only here to be proved.
+pub fn acts_as_without_bets(camp: Night, action: Action) -> ProofOnly<Bool> {
+  proved require camp.hour is not none
+  claim result
+
+  var with_bets = copy camp, without = Night { ..camp, bets: [] }
+  _ = with_bets.act(action)
+  _ = without.act(action)
+  proof_only(identical(Night { ..with_bets, bets: [] }, without))
+}
+
+pub fn ends_as_without_bets(camp: Night, names: [Text]) -> ProofOnly<Bool> {
+  claim result
+
+  var with_bets = copy camp, without = Night { ..camp, bets: [] }
+  ending = with_bets.end(names)
+  plain_ending = without.end(names)
+  proof_only(plain_ending.is_prefix_of(ending))
 }

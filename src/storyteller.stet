@@ -108,6 +108,8 @@ pub fn Storyteller.clue_against(self, trait: Trait) -> Clue? {
   }
 
   if @suspects.any(beast => trait.is_true_of(beast)) { return none }
+
+  prove trait.is_true_of(trait.example()) and @past_suspects[0].has(trait.example())
   at = @past_suspects.find_last_where(suspects => suspects.any(beast => trait.is_true_of(beast)))
     else panic("at dusk, it could have any trait")
   @clues[at]

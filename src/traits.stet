@@ -44,6 +44,17 @@ pub fn Trait.is_true_of(self, beast: Creature) -> Bool {
   @part().of(beast) == self
 }
 
+// Some creature that has the trait.
+pub spec fn Trait.example(self) -> Creature {
+  Creature {
+    bulk: if self is :bulk(bulk) { bulk } else { :tiny },
+    eyes: if self is :eyes(eyes) { eyes } else { :two },
+    gait: if self is :gait(gait) { gait } else { :prowls },
+    appetite: if self is :appetite(appetite) { appetite } else { :meat },
+    fear: if self is :fear(fear) { fear } else { :fire },
+  }
+}
+
 pub table Trait.wording(self) -> Text {
   :bulk(bulk)         => "it's the size of {bulk.likeness}"
   :eyes(eyes)         => "it has {eyes.name} eyes"
