@@ -77,8 +77,8 @@ These hold whatever is tried, and in whatever order.
 **From that record to the story**
 - Each action, and any noise after it, goes into the record under the hour and the fire that the
   latest prompt showed. No earlier clue is changed or lost.
-- An hour's paragraphs tell just those clues, with a tally that's worked out from how many creatures
-  fitted before and after.
+- An hour's paragraphs tell just those clues and any news of bets, with a tally that's worked out
+  from how many creatures fitted before and after.
 - `think` recalls every clue: its hour, its fire, what was done and what came of it.
 - Dawn describes the creature that's revealed, and explains every clue in the record. Each
   explanation comes from that creature's reaction, and that reaction is the one that caused the
@@ -95,10 +95,23 @@ These hold whatever is tried, and in whatever order.
 - An hour is only spent on the action that the latest line called for, and so never on an offer.
 - Each offer is passed on to be printed, and has the words that `think` would use.
 
-**Where the proofs stop.** They begin once a line has been read as an action, a yes or a no, and end
-where paragraphs are handed to `page.print`. They don't read English, yours or the story's. What a
-creature "would do" is whatever `trials.react` says, and a sentence that said the wrong thing would
-still pass them.
+**Bets**
+- Bets never sway the story. Placing one changes nothing but the list of bets, and that list makes no
+  difference to an hour's clues, to later chances, or to what dawn says up to the farewell.
+- A bet is taken just when some creatures that fit have the trait and some don't, and that friend has
+  no bet on that part. A refusal changes nothing. The reply is passed on to be printed.
+- The clue that's found against a trait is the one that ruled out the last creature that had it.
+- No hour changes a bet's friend, its trait or the worth that its reply gave.
+- A bet is won when every creature that fits has the trait, and lost when none has. It then stays
+  that way, and the creature at dawn bears it out. Dawn leaves none open.
+- An hour has news of bets just when it settles one that was open.
+- A friend's winnings are the worth of each of that friend's bets that's true of the creature, once.
+  What a bet is worth, whose it is, and what the news, the list and the totals say are only tested.
+
+**Where the proofs stop.** They begin once a line has been read as an action, a bet, a yes or a no,
+and end where paragraphs are handed to `page.print`. They don't read English, yours or the story's.
+What a creature "would do" is whatever `trials.react` says, and a sentence that said the wrong thing
+would still pass them.
 
 ## What's only tested
 On generated nights, played through the whole program and judged by the printed page:
@@ -108,6 +121,8 @@ On generated nights, played through the whole program and judged by the printed 
   whole and in order.
 - That offers leave the story just as it would have been, and that yes does what typing the action
   plainly does, once.
+- That each bet's owner, worth or refusal, its one announcement, the list and the totals are as a
+  plain model has them, and that the rest of the page is as it would be with no bets.
 
 For every creature, with every action and both states of the fire:
 - That the printed answer to each of the fifteen yes-or-no questions agrees with the description at
@@ -122,6 +137,7 @@ And by samples or examples:
   is measured over 200 nights, and a single night can go against it.
 - Understanding typed lines. Actions are tried in pairs, refused, asked about and aimed elsewhere,
   in a few wordings each. A line is read by its keywords, so an unusual one can still be misread.
+- Reading bets. Every trait is tried in its usual wordings, with every other trait, and denied.
 - Which lines are offered. Every action is tried with stray words, with every other action, and after
   a friend's name. What `help` and this page suggest is tried as it's written.
 - That more than eight names or a blank one are refused, and that punctuation doesn't make a long
