@@ -27,3 +27,6 @@ for marks in '? ' '?!' '?,' '.' ',' ';' '!' '-'; do expect_within "$marks" "$wor
 # "go" could begin a verb, so this line is searched in full.
 searched=$(time_for 'go ')
 for clause in 'la?' 'la,' 'la.' 'and '; do expect_within "$clause" $((3 * searched)); done
+
+# A bet is no slower than that, even if it goes on and on.
+for bet in 'bet ' 'I bet it hops, '; do expect_within "$bet" $((3 * searched)); done
