@@ -99,7 +99,7 @@ These hold whatever is tried, and in whatever order.
 - Bets never sway the story. Placing one changes nothing but the list of bets, and that list makes no
   difference to an hour's clues, to later chances, or to what dawn says up to the farewell.
 - A bet is taken just when some creatures that fit have the trait and some don't, and that friend has
-  no bet on that part. A refusal changes nothing. The reply is passed on to be printed.
+  no bet on that part. Otherwise the night stays as it was. Either reply is passed on to be printed.
 - The clue that's found against a trait is the one that ruled out the last creature that had it.
 - No hour changes a bet's friend, its trait or the worth that its reply gave.
 - A bet is won when every creature that fits has the trait, and lost when none has. It then stays

@@ -61,22 +61,15 @@ pub fn Night.act(edit self, action: Action) -> List<Text> {
     @teller.clues[at].hour == old @hour and @teller.clues[at].trial.fire == (old self).fire()
   }
 
-  // It says what those clues say, with the tally and any settled bets between them, and nothing
-  // else.
-  claim result.size
-    == (if has_noise { 3 } else { 2 })
-      + (if bets.announcement(@bets, old @teller.suspects, @teller.suspects) is none {
-        0
-      } else {
-        1
-      })
+  // It says what those clues say, with the tally and any news of bets between, and nothing else.
+  spec usual_size = if has_noise { 3 } else { 2 }
+  claim match bets.announcement(@bets, old @teller.suspects, @teller.suspects) {
+    some(news) => result.size == usual_size + 1 and result[2] == news
+    none => result.size == usual_size
+  }
 
   claim result[0] == narration(@teller.clues[earlier], old @teller.clues)
   claim result[1] == tally(old @teller.suspects.size, @teller.suspects.size)
-  claim if bets.announcement(@bets, old @teller.suspects, @teller.suspects) is some(news) {
-    result[2] == news
-  }
-
   claim if has_noise {
     result[result.size - 1] == narration(@teller.clues[earlier + 1], @teller.clues[..earlier + 1])
   }
