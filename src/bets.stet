@@ -61,7 +61,8 @@ pub fn listing(bets: [Bet], suspects: [Creature]) -> Text {
 }
 
 fn Bet.entry(self, suspects: [Creature]) -> Text {
-  "{@friend else "You"} bet that {@trait.wording()}, for {@worth}: {standing(@trait, suspects).name}."
+  state = standing(@trait, suspects).name
+  "{@friend else "You"} bet that {@trait.wording()}, for {@worth}: {state}."
 }
 
 // Returns the paragraphs that follow the farewell, once this creature has settled every bet.
