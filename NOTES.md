@@ -1,14 +1,11 @@
 # Notes
 
 ## Open questions about the spec
-- **Should "shout a question" and "study it" be acted on?** README.md and help have those words, but
-  as kinds of action, and they name none. So they take no time: the first asks for the question, and
-  the second isn't understood.
-- **Should a friend's name ever be a deed?** It's only passed over before an action. So with Pat
-  playing, "Pat" or "Pat, go!" goes closer at once, as "pat it" does. Those could be offered instead.
-- **What of a friend called Bet, I or We?** A line that begins with "bet" is never an action, so
-  "Bet hides" is refused as a bet, and Bet has to type "hide". "Bet bets it hops" is Bet's. A name
-  before "bet" is always the bettor's, so with a friend called We, "we bet it hops" is that friend's.
+- **Should a yes be given after two noes if only harmful creatures would say it?** The ticket asks
+  for one "if any creature that still fits would say yes". But once it's known to be big, a yes to
+  "Do you eat meat?" would leave only creatures that eat campers, against rule 6. So whenever no
+  harmless creature would say yes, the answer is no, and the yes is still owed. To give that yes,
+  rule 6 and the promise of a harmless creature at dawn would have to go.
 
 ## Rules that must always hold
 1. At least one creature fits everything we've been told so far.
@@ -26,6 +23,8 @@
 11. A bet that's announced as won or lost is so at dawn.
 12. Each bet is settled once, and a winning one pays just what it was said to be worth, to the friend
     who placed it.
+13. A yes that's given after two noes is as true as any other: the creature at dawn bears it out.
+14. Until two noes turn a no into a yes, a seed tells just the story that it would without that rule.
 
 ## Other rules
 - A night is eight actions, of an hour each. A line that isn't understood takes no time.
@@ -41,6 +40,8 @@
 - The storyteller aims for eerie outcomes until midnight, dire ones until 3 am, and then calm ones.
   It gives up the mood sooner than leave itself too few creatures. Before midnight, its second
   choice is dire.
+- When the last two knocked answers were both no, the next is yes if a harmless creature that fits
+  would say so. That comes before the mood and before keeping enough creatures.
 - A noise comes unasked after the actions at 10 pm, 1 am and 4 am. It rules nothing out.
 - A count of the eyes is always exact.
 - The creature can't speak. It knocks a true yes or no to a question about its size, food, gait or
@@ -55,7 +56,9 @@
   offered. So is one with an emoji or a word that isn't in plain English letters.
 - Any friend's name, in any case, is passed over at the start of a line if the rest is an action,
   whoever's turn it is, unless the line is a bet. So with Pat playing, "Pat hides" hides, and
-  "pat it" still goes closer.
+  "pat it" still goes closer. A name alone may be a deed, so "Pat" and "Pat, go!" go closer too.
+- "Shout a question" and "study it" name no action, and take no time. The first asks for the
+  question, and the second isn't understood.
 - A line of a million question marks takes no longer to read than a million bytes of words.
 - An answer to an offer may have spaces, periods or exclamation marks around it. "yes?" and
   "yes please" are read afresh.
@@ -75,6 +78,10 @@
 - A bet may name a food or a fear as a question does, so "it eats bacon" is a bet that it eats meat.
 - A bet drops an offer, even if it's refused.
 - Only a friend's name may come before a bet. With no Zed playing, "Zed bets it hops" isn't a bet.
+- A line that begins with "bet" is never an action. So with a friend called Bet, "Bet hides" is
+  refused as a bet, and "Bet bets it hops" is Bet's.
+- A name before "bet" is always the bettor's. So with a friend called I or We, "I bet it hops" or
+  "we bet it hops" is that friend's.
 - A name that's given twice is one friend for betting, even if one has spaces around it. The prompts
   still spell it both ways.
 - A bet that only a harmful creature could win is taken, and stays open while one of those fits.
