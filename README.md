@@ -24,6 +24,22 @@ And if you then `sleep`, dawn brings the Common Lonesome Spoondangler, and the t
     It was up a tree, and the bacon landed on its head. It wore it for a
     while.
 
+## A yes after two noes
+The creature answers a yes-or-no question by knocking. When the last two both got no, the next one
+gets yes, whatever the hour's mood and however few creatures that leaves. With seed 3, `Do you eat
+socks?` and `Do you hop?` get no, and so `Are you afraid of the dark?` gets this:
+
+    "Are you afraid of the dark?" you shout. "Knock once for yes, twice for no!"
+    One quick, eager knock. Yes.
+
+It's as true as any other yes, and nothing marks it out. Every knocked no counts, whoever asked, and
+even to a repeated question. Other actions don't break the run, a question that's only offered
+doesn't count, and any yes starts the count afresh.
+
+If no creature that fits would say yes, the answer is no, and the yes is still owed. The same goes if
+only creatures that would eat a camper would say yes, since dawn always brings a harmless one. So
+once you know that it's big, `Do you eat meat?` always gets no.
+
 ## Betting marshmallows
 You can bet on what it is, which takes no time. Begin a line with "bet", "bets", "I bet" or "we bet",
 and name one thing that `think` lists: "it's the size of a pony", "it has three eyes", "it hops",

@@ -22,6 +22,9 @@ pub type Night {
 }
   // No friend has two bets on one part, so none can be paid twice for it.
   claim @bets.all_distinct(bet => (bet.friend, bet.trait.part()))
+  // Two noes take until midnight, so a yes that's owed can't bring calm before then.
+  claim if @hour == :ten { @teller.clues.is_empty() }
+  claim if @hour is some(:ten | :eleven) { not storyteller.is_yes_owed(@teller.clues) }
 
 pub fn Night.new(seed: u64) -> Night { Night { teller: Storyteller.new(), rng: random.new(seed) } }
 

@@ -23,6 +23,8 @@ pub fn dire(text: Str) -> Omen { Omen { dread: :dire, text } }
 
 pub fn Omen.because(self, reason: Str) -> Reaction { Reaction { sign: :omen(self), reason } }
 
+pub fn Sign.is_yes(self) -> Bool { self is :knocks(true, _) }
+
 pub fn Sign.dread(self) -> Dread {
   match self {
     :omen(omen) => omen.dread

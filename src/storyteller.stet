@@ -27,6 +27,15 @@ pub spec fn could_be(trait: Trait, clues: [Clue]) -> Bool {
   any beast: Creature { fits(beast, clues) and trait.is_true_of(beast) }
 }
 
+// Whether two noes have been knocked, with no yes since the first of them.
+pub spec fn is_yes_owed(clues: [Clue]) -> Bool {
+  any first in 0..clues.size {
+    clues[first].sign is :knocks(false, _)
+      and (any second in first + 1..clues.size { clues[second].sign is :knocks(false, _) })
+      and every later in first..clues.size { clues[later].sign is not :knocks(true, _) }
+  }
+}
+
 pub type Storyteller {
   pub readonly clues: List<Clue>,
   pub readonly suspects: List<Creature>,
@@ -69,19 +78,27 @@ pub fn Storyteller.tell(edit self, trial: Trial, hour: Hour, edit rng: Rng) -> S
   // A noise rules nothing out, so it can't make the tally before it untrue.
   claim if trial.action is :overhear(_) { @suspects == old @suspects }
 
-  // It gives the hour's mood whenever a harmless creature offers it and the reserve can be kept.
+  // After two noes, it gives a yes whenever a harmless creature offers one.
   spec candidates = (old self).harmless_suspects()
+  spec is_yes_due = is_yes_owed(old @clues)
+    and any beast in candidates { sign_of(beast, trial) is :knocks(true, _) }
+  claim if is_yes_due { result is :knocks(true, _) }
+
+  // Otherwise it gives the hour's mood whenever one offers that and the reserve can be kept.
   claim every beast in candidates {
-    if sign_of(beast, trial).dread() == hour.mood
+    if not is_yes_due
+        and sign_of(beast, trial).dread() == hour.mood
         and candidates.count(other => sign_of(other, trial) == sign_of(beast, trial))
           >= hour.reserve {
       result.dread() == hour.mood
     }
   }
 
-  // Before midnight, no outcome is calm if an eerie or dire one would keep the reserve.
+  // Before midnight, no outcome is calm if an eerie or dire one would keep the reserve. Night
+  // claims that no yes is owed so early.
   claim every beast in candidates {
     if hour is :ten | :eleven
+        and not is_yes_due
         and sign_of(beast, trial).dread() != :calm
         and candidates.count(other => sign_of(other, trial) == sign_of(beast, trial))
           >= hour.reserve {
@@ -90,7 +107,10 @@ pub fn Storyteller.tell(edit self, trial: Trial, hour: Hour, edit rng: Rng) -> S
   }
 
   outcomes = @harmless_suspects().map(beast => sign_of(beast, trial))
-  sign = best_for_story(outcomes, hour, edit rng)
+
+  // The dice are thrown even when a yes is owed, so that owing one doesn't change later chances.
+  best = best_for_story(outcomes, hour, edit rng)
+  sign = owed_yes(outcomes, @clues) else best
   @past_suspects.push(@suspects)
   @suspects.retain(beast => sign_of(beast, trial) == sign)
   @clues.push(Clue { hour, trial, sign })
@@ -138,6 +158,15 @@ pub fn Storyteller.reveal(self, edit rng: Rng) -> Creature {
 
 fn Storyteller.harmless_suspects(self) -> List<Creature> {
   @suspects.filter(beast => beast.is_harmless())
+}
+
+// Returns a yes from among the outcomes, if there is one and the last two answers were both no.
+fn owed_yes(outcomes: [Sign], clues: [Clue]) -> Sign? {
+  latest = try clues.find_last_where(clue => clue.sign is :knocks(_, _))
+  previous = try clues[..latest].find_last_where(clue => clue.sign is :knocks(_, _))
+  if clues[latest].sign.is_yes() or clues[previous].sign.is_yes() { return none }
+
+  outcomes.first_where(sign => sign.is_yes())
 }
 
 // Returns the outcome that suits the hour best, given one for each candidate. Ties go by chance.
