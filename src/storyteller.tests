@@ -170,3 +170,351 @@ test "meat gets the yes that's owed while it could still be tiny" (seed: u32) wi
     expect description.contains("size of a teapot") and description.contains("nothing but meat")
   })
 }
+
+test "other actions don't break a run of noes, and the yes ends it" with scenarios {
+  input = """
+    Do you climb?
+    sing
+    Do you eat spoons?
+    Who's there?
+    Do you eat sweets?
+    Do you prowl?
+    quit
+    """
+  with_game(() => {
+    expect dialogue("--seed 5", input) == """
+      --- 10 pm. The fire is high. What do you do? ---
+
+      "Do you climb?" you shout. "Knock once for yes, twice for no!" A knock. A
+      long, long wait. Another. No.
+
+      (That rules out 240. It could still be any of 720 creatures.)
+
+      Time passes. There is a slow scratching, like a fingernail on a door.
+
+      --- 11 pm. The fire is high. What do you do? ---
+
+      You start a song. It comes out higher than you meant it to. A howl rises over
+      the second verse, and goes on long after you've stopped.
+
+      (That rules out 360. It could still be any of 360 creatures.)
+
+      --- Midnight. The fire is high. What do you do? ---
+
+      "Do you eat spoons?" you shout. "Knock once for yes, twice for no!" A knock. A
+      long, long wait. Another. No.
+
+      (That rules out 72. It could still be any of 288 creatures.)
+
+      --- 1 am. The fire is low. What do you do? ---
+
+      "Who's there?" you shout. "Who's there?" says the dark, in very nearly your
+      voice.
+
+      (That rules out 192. It could still be any of 96 creatures.)
+
+      Time passes. You hear digging. It goes on for about as long as a grave would
+      take.
+
+      --- 2 am. The fire is low. What do you do? ---
+
+      "Do you eat sweets?" you shout. "Knock once for yes, twice for no!" One quick,
+      eager knock. Yes.
+
+      (That rules out 64. It could still be any of 32 creatures.)
+
+      --- 3 am. The fire is low. What do you do? ---
+
+      "Do you prowl?" you shout. "Knock once for yes, twice for no!" A knock. A
+      long, long wait. Another. No. Still, it has had all night to get you, and here
+      you are.
+
+      (That rules out 16. It could still be any of 16 creatures.)
+
+      --- 4 am. The fire is low. What do you do? ---
+
+      You zip up the tent. Whatever it was, it will never have to decide.
+      """
+  })
+}
+
+test "a yes that no creature would give is still owed" with scenarios {
+  input = """
+    Do you eat socks?
+    Do you hop?
+    Do you eat socks?
+    count its eyes
+    Are you afraid of fire?
+    quit
+    """
+  with_game(() => {
+    expect dialogue("--seed 8", input) == """
+      --- 10 pm. The fire is high. What do you do? ---
+
+      "Do you eat socks?" you shout. "Knock once for yes, twice for no!" A knock. A
+      long, long wait. Another. No.
+
+      (That rules out 192. It could still be any of 768 creatures.)
+
+      Time passes. There is a slow scratching, like a fingernail on a door.
+
+      --- 11 pm. The fire is high. What do you do? ---
+
+      "Do you hop?" you shout. "Knock once for yes, twice for no!" A knock. A long,
+      long wait. Another. No.
+
+      (That rules out 192. It could still be any of 576 creatures.)
+
+      --- Midnight. The fire is high. What do you do? ---
+
+      "Do you eat socks?" you shout. "Knock once for yes, twice for no!" It goes
+      just as before. A knock. A long, long wait. Another. No.
+
+      (It could still be any of 576 creatures.)
+
+      --- 1 am. The fire is low. What do you do? ---
+
+      You shade your face from the fire, and count. You count 3 eyes. You count
+      again, to be sure: 3.
+
+      (That rules out 384. It could still be any of 192 creatures.)
+
+      Time passes. A scream splits the wood from end to end, and is cut off short.
+
+      --- 2 am. The fire is low. What do you do? ---
+
+      "Are you afraid of fire?" you shout. "Knock once for yes, twice for no!" One
+      quick, eager knock. Yes.
+
+      (That rules out 144. It could still be any of 48 creatures.)
+
+      --- 3 am. The fire is low. What do you do? ---
+
+      You zip up the tent. Whatever it was, it will never have to decide.
+      """
+  })
+}
+
+test "an ordinary yes starts the count of noes afresh" with scenarios {
+  input = """
+    Do you hop?
+    Are you big?
+    Do you eat socks?
+    Do you eat spoons?
+    Do you eat sweets?
+    quit
+    """
+  with_game(() => {
+    expect dialogue("--seed 2", input) == """
+      --- 10 pm. The fire is high. What do you do? ---
+
+      "Do you hop?" you shout. "Knock once for yes, twice for no!" A knock. A long,
+      long wait. Another. No.
+
+      (That rules out 240. It could still be any of 720 creatures.)
+
+      Time passes. There is a slow scratching, like a fingernail on a door.
+
+      --- 11 pm. The fire is high. What do you do? ---
+
+      "Are you bigger than I am?" you shout. "Knock once for yes, twice for no!" One
+      knock, slow and heavy. Yes.
+
+      (That rules out 360. It could still be any of 360 creatures.)
+
+      --- Midnight. The fire is high. What do you do? ---
+
+      "Do you eat socks?" you shout. "Knock once for yes, twice for no!" A knock. A
+      long, long wait. Another. No.
+
+      (That rules out 72. It could still be any of 288 creatures.)
+
+      --- 1 am. The fire is low. What do you do? ---
+
+      "Do you eat spoons?" you shout. "Knock once for yes, twice for no!" A knock. A
+      long, long wait. Another. No.
+
+      (That rules out 72. It could still be any of 216 creatures.)
+
+      Time passes. A scream splits the wood from end to end, and is cut off short.
+
+      --- 2 am. The fire is low. What do you do? ---
+
+      "Do you eat sweets?" you shout. "Knock once for yes, twice for no!" One quick,
+      eager knock. Yes.
+
+      (That rules out 144. It could still be any of 72 creatures.)
+
+      --- 3 am. The fire is low. What do you do? ---
+
+      You zip up the tent. Whatever it was, it will never have to decide.
+      """
+  })
+}
+
+test "noes count whoever asks, and the yes settles bets as usual" with scenarios {
+  input = """
+    Bo bets it hops
+    I bet it prowls
+    Do you eat socks?
+    Do you eat spoons?
+    Do you hop?
+    think
+    quit
+    """
+  with_game(() => {
+    expect dialogue("--seed 4 Ann Bo", input) == """
+      --- 10 pm. The fire is high. Ann, what do you do? ---
+
+      Bo bets that it hops. That's worth 4 marshmallows.
+
+      --- 10 pm. The fire is high. Ann, what do you do? ---
+
+      Ann bets that it prowls. That's worth 4 marshmallows.
+
+      --- 10 pm. The fire is high. Ann, what do you do? ---
+
+      "Do you eat socks?" you shout. "Knock once for yes, twice for no!" A knock. A
+      long, long wait. Another. No.
+
+      (That rules out 192. It could still be any of 768 creatures.)
+
+      Time passes. There is a slow scratching, like a fingernail on a door.
+
+      --- 11 pm. The fire is high. Bo, what do you do? ---
+
+      "Do you eat spoons?" you shout. "Knock once for yes, twice for no!" A knock. A
+      long, long wait. Another. No.
+
+      (That rules out 192. It could still be any of 576 creatures.)
+
+      --- Midnight. The fire is high. Ann, what do you do? ---
+
+      "Do you hop?" you shout. "Knock once for yes, twice for no!" One quick, eager
+      knock. Yes.
+
+      (That rules out 432. It could still be any of 144 creatures.)
+
+      Bo wins 4 marshmallows: it hops.
+      Ann loses the bet that it prowls.
+
+      --- 1 am. The fire is low. Bo, what do you do? ---
+
+      10 pm, by a high fire. You shouted, "Do you eat socks?" A knock. A long, long
+      wait. Another. No.
+
+      10 pm, by a high fire. Time passed. There is a slow scratching, like a
+      fingernail on a door.
+
+      11 pm, by a high fire. You shouted, "Do you eat spoons?" A knock. A long, long
+      wait. Another. No.
+
+      Midnight, by a high fire. You shouted, "Do you hop?" One quick, eager knock.
+      Yes.
+
+      For all that you know so far:
+        It's the size of a teapot or a sheepdog or a pony or a haystack.
+        It has two or three or seven eyes.
+        It hops.
+        It eats meat or sweets or embers.
+        It fears fire or loud noises or the dark or being alone.
+
+      The bets:
+        Bo bet that it hops, for 4: won.
+        Ann bet that it prowls, for 4: lost.
+
+      --- 1 am. The fire is low. Bo, what do you do? ---
+
+      You zip up the tent. Whatever it was, it will never have to decide.
+      """
+  })
+}
+
+test "a question that's only offered isn't a no" with scenarios {
+  input = """
+    Do you eat socks?
+    so, um, do you climb much?
+    no
+    What do you want?
+    Do you hop?
+    quit
+    """
+  with_game(() => {
+    expect dialogue("--seed 6", input) == """
+      --- 10 pm. The fire is high. What do you do? ---
+
+      "Do you eat socks?" you shout. "Knock once for yes, twice for no!" A knock. A
+      long, long wait. Another. No.
+
+      (That rules out 192. It could still be any of 768 creatures.)
+
+      Time passes. There is a slow scratching, like a fingernail on a door.
+
+      --- 11 pm. The fire is high. What do you do? ---
+
+      The storyteller heard: You shouted, "Do you climb?"
+      Type yes if that's right, or say what you do instead.
+
+      --- 11 pm. The fire is high. What do you do? ---
+
+      Very wise. But what do you do instead?
+
+      --- 11 pm. The fire is high. What do you do? ---
+
+      "What do you want?" you shout. The eyes slide away from you, and fix on the
+      fire.
+
+      (That rules out 576. It could still be any of 192 creatures.)
+
+      --- Midnight. The fire is high. What do you do? ---
+
+      "Do you hop?" you shout. "Knock once for yes, twice for no!" A knock. A long,
+      long wait. Another. No.
+
+      (That rules out 48. It could still be any of 144 creatures.)
+
+      --- 1 am. The fire is low. What do you do? ---
+
+      You zip up the tent. Whatever it was, it will never have to decide.
+      """
+  })
+}
+
+test "a no to a repeated question counts" with scenarios {
+  input = """
+    Do you prowl?
+    Do you prowl?
+    Do you eat sweets?
+    quit
+    """
+  with_game(() => {
+    expect dialogue("--seed 7", input) == """
+      --- 10 pm. The fire is high. What do you do? ---
+
+      "Do you prowl?" you shout. "Knock once for yes, twice for no!" A knock. A
+      long, long wait. Another. No.
+
+      (That rules out 240. It could still be any of 720 creatures.)
+
+      Time passes. Something creaks, and stops, and creaks again.
+
+      --- 11 pm. The fire is high. What do you do? ---
+
+      "Do you prowl?" you shout. "Knock once for yes, twice for no!" It goes just as
+      before. A knock. A long, long wait. Another. No.
+
+      (It could still be any of 720 creatures.)
+
+      --- Midnight. The fire is high. What do you do? ---
+
+      "Do you eat sweets?" you shout. "Knock once for yes, twice for no!" One quick,
+      eager knock. Yes.
+
+      (That rules out 576. It could still be any of 144 creatures.)
+
+      --- 1 am. The fire is low. What do you do? ---
+
+      You zip up the tent. Whatever it was, it will never have to decide.
+      """
+  })
+}
