@@ -1,6 +1,7 @@
 import server/scenarios
+import ./commands { line_for }
 import ./main { dialogue, scenes, transcript, with_game }
-import ./trials { all_trials }
+import ./trials { Action, all_actions, all_trials }
 
 const bacon = Trial { action: :throw(:bacon), fire: :high }
 
@@ -516,5 +517,67 @@ test "a no to a repeated question counts" with scenarios {
 
       You zip up the tent. Whatever it was, it will never have to decide.
       """
+  })
+}
+
+// This is the story that the seed told before there was such a rule.
+test "a yes that would have come anyway changes nothing" with scenarios {
+  guesses = [
+    "Do you hop?", "Are you big?", "Do you eat socks?", "Do you eat spoons?", "Do you eat meat?",
+    "Do you eat sweets?",
+  ]
+  with_game(() => {
+    expect answers(2, guesses) == "No. Yes. No. No. No. Yes."
+    expect transcript("--seed 2", guesses.join("\n")).contains("Greater Flinching Sugarslinker")
+  })
+}
+
+// A night's actions, of which most are yes-or-no questions.
+fn mostly_guesses(seed: u64) -> List<Action> {
+  actions = all_actions()
+  guesses = actions.filter(action => action is :ask(:whether(_)))
+  choices = actions + guesses + guesses + guesses
+  var rng = random.stream(seed, 1)
+  Hour.all.map(_ => choices[rng.below(choices.size)])
+}
+
+test "a third no is printed only if no harmless creature would say yes, and every answer is true"
+    with scenarios {
+  set_time_limit(120s)
+  with_game(() => {
+    var given = 0, impossible = 0, harmful = 0
+    for seed in 0..100 {
+      actions = mostly_guesses(u64(seed))
+      story = scenes(transcript("--seed {seed} Ann Bo Cy", actions.map(line_for).join("\n")))
+      var possible = creature.all(), noes = 0
+      for at, action in actions {
+        scene = story[at]
+        if action is :ask(:whether(_)) {
+          is_yes = scene.paragraphs[0].contains("Yes.")
+          if noes >= 2 {
+            trial = Trial { action, fire: scene.fire() }
+            willing = possible.filter(beast => sign_of(beast, trial).text().ends_with("Yes."))
+            expect is_yes == willing.any(beast => beast.is_harmless())
+            if is_yes {
+              given += 1
+            } else if willing.is_empty() {
+              impossible += 1
+            } else {
+              harmful += 1
+            }
+          }
+
+          noes = if is_yes { 0 } else { noes + 1 }
+        }
+
+        possible = scene.narrow(possible, action)
+      }
+
+      description = story[8].paragraphs[2]
+      expect possible.any(beast => beast.is_harmless() and beast.description() == description)
+    }
+
+    // These nights reach each thing that can come of an owed yes.
+    expect given > 0 and impossible > 0 and harmful > 0
   })
 }
