@@ -87,14 +87,15 @@ pub fn Night.act(edit self, action: Action) -> List<Text> {
 
   hour = @hour else panic("nobody acts after dawn")
   had = @teller.suspects
-  var story: List<Text> = [@narrate(action, hour)]
+  trial = Trial { action, fire: @fire() }
+  var story: List<Text> = [narrate(edit @teller, trial, hour, edit @rng)]
   story.push(tally(had.size, @teller.suspects.size))
   if bets.announcement(@bets, had, @teller.suspects) is some(news) { story.push(news) }
 
   if hour.has_noise() {
     noise = @rng.choice(Noise.all.filter(noise => noise.dread == hour.mood))
       else panic("each mood has a noise")
-    story.push(@narrate(:overhear(noise), hour))
+    story.push(narrate(edit @teller, Trial { ..trial, action: :overhear(noise) }, hour, edit @rng))
   }
 
   // The fire changes last, so that the whole hour is remembered under the prompt's.
@@ -104,13 +105,12 @@ pub fn Night.act(edit self, action: Action) -> List<Text> {
 }
 
 // All that's said of the creature before dawn goes through here, and so becomes a clue.
-fn Night.narrate(edit self, action: Action, hour: Hour) -> Text {
-  claim if action is :overhear(_) { @teller.suspects == old @teller.suspects }
+fn narrate(edit teller: Storyteller, trial: Trial, hour: Hour, edit rng: Rng) -> Text {
+  claim if trial.action is :overhear(_) { teller.suspects == old teller.suspects }
 
-  trial = Trial { action, fire: @fire() }
-  earlier = @teller.clues.size
-  sign = @teller.tell(trial, hour, edit @rng)
-  narration(Clue { hour, trial, sign }, @teller.clues[..earlier])
+  earlier = teller.clues.size
+  sign = teller.tell(trial, hour, edit rng)
+  narration(Clue { hour, trial, sign }, teller.clues[..earlier])
 }
 
 // How a clue is told as it happens.
