@@ -204,3 +204,29 @@ fn misfit(hour: Hour, dread: Dread, left: Size) -> (Int, Int) {
   if shortfall == 0 and hour.mood == :eerie and dread == :calm { return (0, 2) }
   (shortfall, (Int(dread) - Int(hour.mood)).abs())
 }
+
+// Two noes can turn a no into a yes, and do nothing else: the dice, and any other outcome, are as
+// the story alone would have them. This is only here to be proved.
+pub fn only_turns_a_no(teller: Storyteller, trial: Trial, hour: Hour, rng: Rng) -> ProofOnly<Bool> {
+  claim result
+
+  var telling = copy teller, dice = copy rng, usual_dice = copy rng
+  told = telling.tell(trial, hour, edit dice)
+  outcomes = teller.harmless_suspects().map(beast => sign_of(beast, trial))
+  usual = best_for_story(outcomes, hour, edit usual_dice)
+  spec is_turned =
+    is_yes_owed(teller.clues) and usual is :knocks(false, _) and told is :knocks(true, _)
+  prove identical(dice, usual_dice)
+  prove told == usual or (told is :knocks(true, _) and is_yes_owed(teller.clues))
+  prove outcomes.has(told) and outcomes.has(usual)
+  prove every one: Creature {
+    every other: Creature {
+      if sign_of(one, trial) is :knocks(true, _) {
+        sign_of(other, trial) == sign_of(one, trial) or sign_of(other, trial) is :knocks(false, _)
+      }
+    }
+  }
+
+  prove told == usual or usual is :knocks(false, _)
+  proof_only(identical(dice, usual_dice) and (told == usual or is_turned))
+}
