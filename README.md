@@ -84,9 +84,13 @@ These hold whatever is tried, and in whatever order.
 - Each outcome rules out every creature that would have done something else, and no other. A noise
   rules out none, and no creature is counted twice.
 - The same test, with the fire in the same state, never gives two different results.
-- The outcome has the hour's mood whenever enough of the harmless creatures that are left would give
-  one such outcome. "Enough" is the hour's reserve, in src/hours.stet.
-- Before midnight, no outcome is calm if an eerie or dire one would leave enough.
+- When the last two knocked answers were both no, a question gets yes if any harmless creature
+  that fits would say so.
+- That rule can turn a no into a yes, and does nothing else. Any other outcome, and the storyteller's
+  dice, are just as they would be without it.
+- Unless it's such a yes, the outcome has the hour's mood whenever enough of the harmless creatures
+  that are left would give one such outcome. "Enough" is the hour's reserve, in src/hours.stet.
+- Before midnight, no yes is owed, and no outcome is calm if an eerie or dire one would leave enough.
 - The creature that's revealed would have caused every clue, and isn't a meat-eater bigger than a
   teapot. It has as many eyes as were counted, and every yes or no that was knocked is true of it.
 
@@ -135,6 +139,7 @@ On generated nights, played through the whole program and judged by the printed 
 - That the five lines of possibilities in `think` offer all that fits, and nothing else.
 - That the creature which dawn names did all that was printed, and that the explanations are printed
   whole and in order.
+- That a third no in a row is printed just when no harmless creature that fits would say yes.
 - That offers leave the story just as it would have been, and that yes does what typing the action
   plainly does, once.
 - That each bet's owner, worth or refusal, its one announcement, the list and the totals are as a

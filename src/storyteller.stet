@@ -218,6 +218,8 @@ pub fn only_turns_a_no(teller: Storyteller, trial: Trial, hour: Hour, rng: Rng) 
     is_yes_owed(teller.clues) and usual is :knocks(false, _) and told is :knocks(true, _)
   prove identical(dice, usual_dice)
   prove told == usual or (told is :knocks(true, _) and is_yes_owed(teller.clues))
+
+  // A question has only one yes, so any other answer to it is a no.
   prove outcomes.has(told) and outcomes.has(usual)
   prove every one: Creature {
     every other: Creature {
