@@ -76,7 +76,9 @@ A reading can still be wrong, even one that's acted on at once: "Are you hurt?" 
 going to hurt us?".
 
 ## What's proved
-These hold whatever is tried, and in whatever order.
+These hold whatever is tried, and in whatever order. A *harmless* creature is one that doesn't eat
+meat, or is the size of a teapot. Each outcome has a *mood*, which is eerie, dire or calm. The
+storyteller aims for eerie until midnight, dire until 3 am, and then calm.
 
 **The storyteller's record of clues**
 - At least one creature fits every clue so far, and at least one that fits is harmless.
@@ -88,8 +90,8 @@ These hold whatever is tried, and in whatever order.
   that fits would say so.
 - That rule can turn a no into a yes, and does nothing else. Any other outcome, and the storyteller's
   dice, are just as they would be without it.
-- Unless it's such a yes, the outcome has the hour's mood whenever enough of the harmless creatures
-  that are left would give one such outcome. "Enough" is the hour's reserve, in src/hours.stet.
+- Apart from such a yes, the outcome has the hour's mood if some outcome of that mood would leave
+  enough harmless creatures. "Enough" falls from 220 at 10 pm to 1 at 5 am, as src/hours.stet lists.
 - Before midnight, no yes is owed, and no outcome is calm if an eerie or dire one would leave enough.
 - The creature that's revealed would have caused every clue, and isn't a meat-eater bigger than a
   teapot. It has as many eyes as were counted, and every yes or no that was knocked is true of it.
@@ -100,12 +102,12 @@ These hold whatever is tried, and in whatever order.
 - An hour's paragraphs tell just those clues and any news of bets, with a tally that's worked out
   from how many creatures fitted before and after.
 - `think` recalls every clue: its hour, its fire, what was done and what came of it.
-- Dawn describes the creature that's revealed, and explains every clue in the record. Each
-  explanation comes from that creature's reaction, and that reaction is the one that caused the
-  clue.
-- A reaction counts as a meal just when the creature is thrown its own food, and a noise never
-  counts as a fright.
-- Dawn comes unless you quit, or what you type can't be read from the terminal.
+- Dawn describes the creature that's revealed, and explains every clue by what that creature did to
+  cause it.
+- The creature counts as fed just when it's thrown its own food, and a noise that comes unasked never
+  counts as your frightening it. That its farewell goes by this is only tested.
+- The program never finishes normally without dawn, unless you quit. That dawn doesn't come too soon
+  is only tested.
 - The prompt before each action, each hour's paragraphs, what `think` says and the ending are all
   passed on to be printed.
 
@@ -120,18 +122,26 @@ These hold whatever is tried, and in whatever order.
   difference to an hour's clues, to later chances, or to what dawn says up to the farewell.
 - A bet is taken just when some creatures that fit have the trait and some don't, and that friend has
   no bet on that part. Otherwise the night stays as it was. Either reply is passed on to be printed.
-- The clue that's found against a trait is the one that ruled out the last creature that had it.
+- When a trait can't be, the storyteller finds the clue that ruled out the last creature that had it.
+  That the refusal quotes this clue is only tested.
 - No hour changes a bet's friend, its trait or the worth that its reply gave.
 - A bet is won when every creature that fits has the trait, and lost when none has. It then stays
   that way, and the creature at dawn bears it out. Dawn leaves none open.
 - An hour has news of bets just when it settles one that was open.
 - A friend's winnings are the worth of each of that friend's bets that's true of the creature, once.
-  What a bet is worth, whose it is, and what the news, the list and the totals say are only tested.
+- What a bet is worth, whose it is, and what the news, the list and the totals say are only tested.
 
-**Where the proofs stop.** They begin once a line has been read as an action, a bet, a yes or a no,
-and end where paragraphs are handed to `page.print`. They don't read English, yours or the story's.
-What a creature "would do" is whatever `trials.react` says, and a sentence that said the wrong thing
-would still pass them.
+**Where the proofs stop**
+- They begin once a line has been read as an action, a bet, a yes, a no, sleep or quit, and end where
+  paragraphs are handed over to be printed.
+- They don't read English, yours or the story's. What a creature "would do" is whatever
+  `trials.react` says, and a sentence that said the wrong thing would still pass them.
+- They say what an action, a bet or `think` does when it's carried out. That each one you type is
+  carried out, and just once, is only tested.
+- The rules on a yes after two noes and on mood go by the storyteller's own list of the harmless
+  creatures that fit. That the list leaves none out is only tested.
+- Spending an hour, recording a bet and choosing the creature are proved never to crash. The rest, such
+  as reading a line and writing out the dawn, is only tested for that.
 
 ## What's only tested
 On generated nights, played through the whole program and judged by the printed page:
