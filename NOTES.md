@@ -1,11 +1,7 @@
 # Notes
 
 ## Open questions about the spec
-- **Should a yes be given after two noes if only harmful creatures would say it?** The ticket asks
-  for one "if any creature that still fits would say yes". But once it's known to be big, a yes to
-  "Do you eat meat?" would leave only creatures that eat campers, against rule 6. So whenever no
-  harmless creature would say yes, the answer is no, and the yes is still owed. To give that yes,
-  rule 6 and the promise of a harmless creature at dawn would have to go.
+None.
 
 ## Rules that must always hold
 1. At least one creature fits everything we've been told so far.
@@ -41,7 +37,8 @@
   It gives up the mood sooner than leave itself too few creatures. Before midnight, its second
   choice is dire.
 - When the last two knocked answers were both no, the next is yes if a harmless creature that fits
-  would say so. That comes before the mood and before keeping enough creatures.
+  would say so. That comes before the mood and before keeping enough creatures. If only harmful
+  creatures would say yes, the answer is no, and the yes stays owed.
 - A noise comes unasked after the actions at 10 pm, 1 am and 4 am. It rules nothing out.
 - A count of the eyes is always exact.
 - The creature can't speak. It knocks a true yes or no to a question about its size, food, gait or
