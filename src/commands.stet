@@ -231,6 +231,14 @@ fn wants_help(sentence: Sentence) -> Bool {
       and sentence.has("can i, can we, should i, should we, do i, do we"))
 }
 
+// Sleep can't be undone, so this goes by the line as it was typed. A Sentence would leave out other
+// clauses, symbols and emoji, any of which can change its meaning.
+pub fn asks_for_sleep(line: Str) -> Bool {
+  said = line.trim_chars(ascii_set(" .!")).lower_ascii()
+  ["", "i ", "we ", "lets ", "let's ", "let’s "]
+    .any(lead => said.strip_prefix(lead) is some("sleep" | "go to sleep" | "go to bed"))
+}
+
 // Sleep can't be undone, so every word has to agree that the campers mean to turn in.
 fn is_bedtime(sentence: Sentence) -> Bool {
   not sentence.has_question_mark and sentence.without(bedtime_words).is_empty()

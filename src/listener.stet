@@ -24,6 +24,9 @@ pub fn Listener.hear(edit self, line: Str, names: [Text]) -> Command {
     else => read(line, names)
   }
 
+  // However a line is read, and whoever is playing, it brings sleep only if it asks for just that.
+  claim if result == :sleep { commands.asks_for_sleep(line) }
+
   if @offer.take() is some(action) and answer_in(line) is some(answer) {
     return if answer == :yes { :act(action) } else { :unclear(:negative) }
   }

@@ -52,6 +52,58 @@ test "any line can be read, whatever the friends are called" (name: Text, rest: 
   _ = read(name + rest, [name])
 }
 
+// Each way to write a part of a line about sleep, and whether README.md's rule allows it.
+const margins = [
+  ("", true),
+  (" ", true),
+  ("!", true),
+  (" . !. ", true),
+  ("?", false),
+  ("？", false),
+  ("\"", false),
+  (" 🚫 ", false),
+  (" 不要 ", false),
+  (", no, ", false),
+  (" Will ", false),
+  (". Sing. ", false),
+]
+
+const sleepers = [
+  ("", true),
+  ("I ", true),
+  ("we ", true),
+  ("lets ", true),
+  ("Let's ", true),
+  ("LET’S ", true),
+  ("let us ", false),
+  ("I'll ", false),
+  ("we all ", false),
+  ("I we ", false),
+  ("we, ", false),
+]
+
+const bedtimes = [
+  ("sleep", true),
+  ("Go to SLEEP", true),
+  ("go to bed", true),
+  ("sleeps", false),
+  ("go sleep", false),
+  ("go to. sleep", false),
+  ("dawn", false),
+  ("wait for dawn", false),
+]
+
+test "a line brings sleep just when all of its parts are as the rule says" {
+  (before, is_before_allowed) = each(margins)
+  (bedtime, is_bedtime_allowed) = each(bedtimes)
+  for (sleeper, is_sleeper_allowed) in sleepers {
+    for (after, is_after_allowed) in margins {
+      expect (read("{before}{sleeper}{bedtime}{after}", ["Will", "Dawn", "We"]) == :sleep)
+        == (is_before_allowed and is_sleeper_allowed and is_bedtime_allowed and is_after_allowed)
+    }
+  }
+}
+
 test "a bet is never an action, whoever makes it" {
   line = each("bet ", "Pat bets ", "bo: I bet ", "Bet ") + line_for(each(all_actions()))
   expect read(line, ["Pat", "Bo", "Bet"]) is :bet(_, _) | :unclear(:no_trait)

@@ -56,6 +56,14 @@ fn play(seed: u64, names: [Text]) {
   // Dawn always comes, unless the campers quit or their input can't be read.
   claim if succeeds { Night.end called or last Listener.hear returned :quit }
 
+  // It comes early only if the latest line asked for sleep, or the input has ended.
+  claim before Night.end(ending, _) {
+    ending.hour is none
+      or last io.Reader.read_line returned none
+      or (last io.Reader.read_line returned some(line)
+        and commands.asks_for_sleep(line.utf8_lossy()))
+  }
+
   var camp = Night.new(seed), ear = Listener.new(), input = io.stdin()
   page.print(night.opening)
   page.print([commands.help])

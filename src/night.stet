@@ -52,6 +52,9 @@ pub fn Night.act(edit self, action: Action) -> List<Text> {
   proved require @hour is not none
   claim never panics
 
+  // The clock moves on by just one hour.
+  claim old @hour is some(spent) and @hour == spent.next()
+
   spec earlier = (old @teller.clues).size
   spec has_noise = old @hour is some(hour) and hour.has_noise()
 
