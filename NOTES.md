@@ -21,6 +21,8 @@ None.
     who placed it.
 13. A yes that's given after two noes is as true as any other: the creature at dawn bears it out.
 14. Until two noes turn a no into a yes, a seed tells just the story that it would without that rule.
+15. Dawn comes early only for a line that README.md's rule for sleep allows, or at the end of the
+    input.
 
 ## Other rules
 - A night is eight actions, of an hour each. A line that isn't understood takes no time.
@@ -67,7 +69,8 @@ None.
 - More than eight names, or a blank one, are refused with exit status 2 and one line on standard
   error. A name of only tabs or other whitespace is blank too.
 - Scraps and firewood never run out.
-- A line brings sleep only if it says nothing else. "Pretend to sleep" takes no time.
+- The rule for sleep in README.md is taken to the letter. A tab, a comma or a second space between
+  the words spoils the line, and so does a friend's name.
 - The end of the input brings dawn, as `sleep` does. `quit` reveals nothing.
 - A bet can't be taken back, so it's placed only if each of its words belongs to one trait or is
   filler, such as "that" or "it". "I bet it's bigger than a pony" and "I bet it hops about" are

@@ -24,6 +24,16 @@ And if you then `sleep`, dawn brings the Common Lonesome Spoondangler, and the t
     It was up a tree, and the bacon landed on its head. It wore it for a
     while.
 
+## Sleep
+Sleep gives up the rest of the night. A line brings it only if the whole of it is "sleep", "go to
+sleep" or "go to bed", alone or after "I", "we", "lets" or "let's" (with either apostrophe). It may be
+in any case, with spaces, periods or exclamation marks around it. A line such as `sleep?`, `dawn` or
+`wait for dawn` takes no time, and gets this:
+
+    If you mean to give up the rest of the night, just type sleep.
+
+The end of the input also brings dawn.
+
 ## A yes after two noes
 The creature answers a yes-or-no question by knocking. When the last two both got no, the next one
 gets yes, whatever the hour's mood and however few creatures that leaves. With seed 3, `Do you eat

@@ -82,11 +82,15 @@ pub table scrap_phrases(scrap: Scrap) -> Text {
 }
 
 pub fn parse(line: Str) -> Command {
+  claim (result == :sleep) == asks_for_sleep(line)
+
+  if asks_for_sleep(line) { return :sleep }
+
   sentence = first_part(without_interjection(line))
   if wants_help(sentence) { return :help }
   if sentence.is_just("think, clues, recap, remember") { return :think }
   if sentence.is_just("quit, q, exit") { return :quit }
-  if sentence.is_just("dawn, wait for dawn, wait until dawn") { return :sleep }
+  if sentence.is_just("dawn, wait for dawn, wait until dawn") { return :unclear(:no_sleep) }
 
   scrap = scrap_in(sentence)
   verb = verb_in(sentence) else {
@@ -111,7 +115,7 @@ pub fn parse(line: Str) -> Command {
     :shout if is_question(sentence) => ask(sentence)
     :shout => :act(:deed(:din))
     :flee => :unclear(:no_escape)
-    :sleep => if is_bedtime(sentence) { :sleep } else { :unclear(:no_sleep) }
+    :sleep => :unclear(:no_sleep)
   }
 }
 
@@ -235,19 +239,10 @@ fn wants_help(sentence: Sentence) -> Bool {
 // clauses, symbols and emoji, any of which can change its meaning.
 pub fn asks_for_sleep(line: Str) -> Bool {
   said = line.trim_chars(ascii_set(" .!")).lower_ascii()
-  ["", "i ", "we ", "lets ", "let's ", "let’s "]
-    .any(lead => said.strip_prefix(lead) is some("sleep" | "go to sleep" | "go to bed"))
+  ["", "i ", "we ", "lets ", "let's ", "let’s "].any(
+    lead => said.strip_prefix(lead) is some("sleep" | "go to sleep" | "go to bed")
+  )
 }
-
-// Sleep can't be undone, so every word has to agree that the campers mean to turn in.
-fn is_bedtime(sentence: Sentence) -> Bool {
-  not sentence.has_question_mark and sentence.without(bedtime_words).is_empty()
-}
-
-const bedtime_words =
-  "sleep, bed, i, im, ill, we, well, will, let, us, all, ok, okay, just, now, its, time, want, "
-    + "try, go, going, get, some, lie, down, back, to, in, the, tent, and, then, "
-    + "until, till, dawn, morning"
 
 fn is_question(sentence: Sentence) -> Bool {
   sentence.has_question_mark or sentence.has(verb_phrases(:ask)) or sentence.has("question")

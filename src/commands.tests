@@ -56,7 +56,8 @@ test "questions are asked, in the campers' own words" {
 
 test "commands that take no time" {
   expect parse(each("help", "?", "", "  ", "What can we throw?")) == :help
-  expect parse(each("Go to sleep.", "dawn", "wait for dawn", "wait until dawn")) == :sleep
+  expect parse("Go to sleep.") == :sleep
+  expect parse(each("dawn", "wait for dawn", "wait until dawn")) == :unclear(:no_sleep)
   expect parse(each("think", "clues")) == :think
   expect parse("QUIT") == :quit
 }
@@ -86,7 +87,7 @@ test "a line does the first thing that it names" {
   expect parse("sing, and then throw the bacon") == :act(:deed(:sing))
   expect parse("throw the bacon, and then sing") == :act(:throw(:bacon))
   expect parse("count its eyes and go to sleep") == :act(:count_eyes)
-  expect parse("go to sleep and count its eyes") == :sleep
+  expect parse("go to sleep and count its eyes") == :unclear(:no_sleep)
 }
 
 test "his isn't the plural of hi" {
@@ -124,12 +125,12 @@ test "talking about sleep doesn't end the night" {
     == :unclear(:no_sleep)
   expect parse(each("Should we sleep?", "sleep!?")) == :unclear(:no_sleep)
   expect parse(each("lie down and go to sleep", "it's time to sleep", "sleep till morning"))
-    == :sleep
+    == :unclear(:no_sleep)
 }
 
 // There's no going back from the end of the night, so it mustn't come from a guess.
 test "a line that's only partly understood never ends the night" (letters: List<u8>, place: u8) {
-  line = each("sleep", "we go to sleep", "let's go to bed", "wait for dawn", "quit")
+  line = each("sleep", "we go to sleep", "let's go to bed", "quit")
   expect parse(line) is :sleep | :quit
 
   var words = line.words().map(word => copy word), unknown = "zz"
