@@ -587,3 +587,83 @@ test "calling to a friend, or sending one to bed, doesn't end the night" with sc
       == transcript(arguments, "hide\n")
   })
 }
+
+test "asking whether it likes the dark is offered as a question of fear" with scenarios {
+  input = """
+    Do you eat socks?
+    Do you hop?
+    Do you like the dark?
+    no
+    Do you like fire?
+    Does it like noise?
+    yes
+    Do you mind the dark?
+    Do you like socks?
+    quit
+    """
+  with_game(() => {
+    expect dialogue("--seed 3", input) == """
+      --- 10 pm. The fire is high. What do you do? ---
+
+      "Do you eat socks?" you shout. "Knock once for yes, twice for no!" A knock. A
+      long, long wait. Another. No.
+
+      (That rules out 192. It could still be any of 768 creatures.)
+
+      Time passes. There is a slow scratching, like a fingernail on a door.
+
+      --- 11 pm. The fire is high. What do you do? ---
+
+      "Do you hop?" you shout. "Knock once for yes, twice for no!" A knock. A long,
+      long wait. Another. No.
+
+      (That rules out 192. It could still be any of 576 creatures.)
+
+      --- Midnight. The fire is high. What do you do? ---
+
+      The storyteller heard: You shouted, "Are you afraid of the dark?"
+      Type yes if that's right, or say what you do instead.
+
+      --- Midnight. The fire is high. What do you do? ---
+
+      Very wise. But what do you do instead?
+
+      --- Midnight. The fire is high. What do you do? ---
+
+      The storyteller heard: You shouted, "Are you afraid of fire?"
+      Type yes if that's right, or say what you do instead.
+
+      --- Midnight. The fire is high. What do you do? ---
+
+      The storyteller heard: You shouted, "Are you afraid of loud noises?"
+      Type yes if that's right, or say what you do instead.
+
+      --- Midnight. The fire is high. What do you do? ---
+
+      "Are you afraid of loud noises?" you shout. "Knock once for yes, twice for
+      no!" One quick, eager knock. Yes.
+
+      (That rules out 432. It could still be any of 144 creatures.)
+
+      --- 1 am. The fire is low. What do you do? ---
+
+      "Are you afraid of the dark?" you shout. "Knock once for yes, twice for no!" A
+      knock. A long, long wait. Another. No.
+
+      (It could still be any of 144 creatures.)
+
+      Time passes. A scream splits the wood from end to end, and is cut off short.
+
+      --- 2 am. The fire is low. What do you do? ---
+
+      "Do you eat socks?" you shout. "Knock once for yes, twice for no!" A knock. A
+      long, long wait. Another. No.
+
+      (It could still be any of 144 creatures.)
+
+      --- 3 am. The fire is low. What do you do? ---
+
+      You zip up the tent. Whatever it was, it will never have to decide.
+      """
+  })
+}
