@@ -1,4 +1,6 @@
+import ./asking
 import ./commands { line_for }
+import ./creature { Fear }
 import ./trials { all_actions }
 
 fn after_offer(line: Str) -> Command {
@@ -100,6 +102,37 @@ test "a line brings sleep just when all of its parts are as the rule says" {
     for (after, is_after_allowed) in margins {
       expect (read("{before}{sleeper}{bedtime}{after}", ["Will", "Dawn", "We"]) == :sleep)
         == (is_before_allowed and is_sleeper_allowed and is_bedtime_allowed and is_after_allowed)
+    }
+  }
+}
+
+// Ways to ask how it feels about a thing, and whether a yes would mean that it fears that thing.
+const feelings = [
+  ("Are you afraid of", true),
+  ("Is it scared of", true),
+  ("Do you fear", true),
+  ("Do you hate", true),
+  ("Do you mind", true),
+  ("Do you like", false),
+  ("Does it like", false),
+  ("Would you like", false),
+  ("ask if it likes", false),
+  ("Do you want", false),
+  ("Do you love", false),
+  ("Don't you mind", false),
+  ("Are you not afraid of", false),
+]
+
+test "a question of fear is asked at once only if a yes would mean what the campers think" {
+  (feeling, means_fear) = each(feelings)
+  for fear in Fear.all {
+    for thing in asking.fear_phrases(fear).split(',') {
+      command = read("{feeling} {thing}?", [])
+      if command is :act(action) {
+        expect means_fear and action == :ask(:whether(:fears(fear)))
+      } else {
+        expect command is :offer(_)
+      }
     }
   }
 }
