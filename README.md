@@ -82,6 +82,9 @@ line drops the offer and is read afresh. A remark or question with no topic is a
 "Did you hear me?" itself. What `help` and this page suggest is acted on at once, and so are the
 questions as the story words them and the bare name of a scrap.
 
+Asking whether it likes something that it might fear is offered too, since `Do you like the dark?` is
+put as "Are you afraid of the dark?".
+
 A reading can still be wrong, even one that's acted on at once: "Are you hurt?" is taken as "Are you
 going to hurt us?".
 

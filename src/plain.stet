@@ -59,7 +59,8 @@ table companions(deed: Deed) -> Text {
 const addressing = "{asking.speaking}, {asking.shouting}, {asking.greetings}, {aims}, "
   + "you, your, they, if, whether"
 
-// How a question may be put, so that "Are you a sock?" doesn't pass for "Do you eat socks?".
+// How a question may be put, so that "Are you a sock?" doesn't pass for "Do you eat socks?", nor
+// "Do you like the dark?" for "Are you afraid of the dark?".
 const being = "are, is"
 const doing = "do, does, can, will, would"
 
@@ -69,7 +70,7 @@ table question_phrases(question: Question) -> Text {
   :whether(:eats(appetite)) => "{doing}, {asking.food_phrases(appetite)}, eat, like, want"
   :whether(:moves(gait))    => "{doing}, {being}, {asking.gait_phrases(gait)}"
   :whether(:fears(fear))    => "{doing}, {being}, {asking.fear_phrases(fear)}, "
-    + "{asking.topic_phrases(:fright)}, of, being, like, mind"
+    + "{asking.topic_phrases(:fright)}, of, being, mind"
   :open(topic)              => "{doing}, {being}, {asking.topic_phrases(topic)}, " + topic_companions(topic)
 }
 
