@@ -667,3 +667,49 @@ test "asking whether it likes the dark is offered as a question of fear" with sc
       """
   })
 }
+
+test "a question about the campers is offered" with scenarios {
+  input = """
+    Can we eat the marshmallows?
+    Can I climb up a tree?
+    Can we attack it?
+    no
+    Can you climb?
+    quit
+    """
+  with_game(() => {
+    expect dialogue("--seed 3", input) == """
+      --- 10 pm. The fire is high. What do you do? ---
+
+      The storyteller heard: You shouted, "Do you eat sweets?"
+      Type yes if that's right, or say what you do instead.
+
+      --- 10 pm. The fire is high. What do you do? ---
+
+      The storyteller heard: You shouted, "Do you climb?"
+      Type yes if that's right, or say what you do instead.
+
+      --- 10 pm. The fire is high. What do you do? ---
+
+      The storyteller heard: You shouted, "Are you going to hurt us?"
+      Type yes if that's right, or say what you do instead.
+
+      --- 10 pm. The fire is high. What do you do? ---
+
+      Very wise. But what do you do instead?
+
+      --- 10 pm. The fire is high. What do you do? ---
+
+      "Do you climb?" you shout. "Knock once for yes, twice for no!" A knock. A
+      long, long wait. Another. No.
+
+      (That rules out 240. It could still be any of 720 creatures.)
+
+      Time passes. There is a slow scratching, like a fingernail on a door.
+
+      --- 11 pm. The fire is high. What do you do? ---
+
+      You zip up the tent. Whatever it was, it will never have to decide.
+      """
+  })
+}
