@@ -1,7 +1,7 @@
 import ./asking
 import ./commands { line_for }
 import ./creature { Fear }
-import ./trials { all_actions }
+import ./trials { all_actions, all_questions }
 
 fn after_offer(line: Str) -> Command {
   var listener = Listener.new()
@@ -135,6 +135,31 @@ test "a question of fear is asked at once only if a yes would mean what the camp
       }
     }
   }
+}
+
+test "any question is offered when I or we is the second word, whoever is playing" {
+  question = each(all_questions())
+  opener = each("Can", "Will", "do", "Are", "ok", "Please,")
+  for campers in ["I", "we"] {
+    line = "{opener} {campers} ask, {question.wording()}"
+    expect read(line, []) == :offer(:ask(question))
+    expect read(line, ["Can", "Will", "I", "We"]) == :offer(:ask(question))
+
+    // A friend's name may be the first word, or come before it. "Hi" is also a word of any
+    // question.
+    for name in ["Ann", "Hi", "Mary Pat", "小明"] {
+      expect read("{name}, {line}", [copy name]) == :offer(:ask(question))
+      expect read("{name}, {campers} ask, {question.wording()}", [copy name])
+        == :offer(:ask(question))
+    }
+  }
+}
+
+test "I or we doesn't hold up a deed, nor a question in which it isn't the second word" {
+  expect read(each("ok we sing", "Ann, I sing"), ["Ann"]) == :act(:deed(:sing))
+  expect read(each("I ask if you hop", "we ask, do you hop?"), [])
+    == :act(:ask(:whether(:moves(:hops))))
+  expect read("Ann, are you bigger than I am?", ["Ann"]) == :act(:ask(:whether(:is_big)))
 }
 
 test "a bet is never an action, whoever makes it" {
