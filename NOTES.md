@@ -1,7 +1,9 @@
 # Notes
 
 ## Open questions about the spec
-None.
+- **Should a question be offered wherever "can we" or "can I" comes in it?** The rule goes by the
+  second word, and is built just so. "Hey, can we eat the marshmallows?" and "We eat marshmallows?"
+  are therefore still shouted at once, as "Do you eat sweets?".
 
 ## Rules that must always hold
 1. At least one creature fits everything we've been told so far.
@@ -49,6 +51,8 @@ None.
 - A question about its eyes is a count. But "the eyes" can just mean the creature, as in "What do
   the eyes want?", and where a question is aimed is no part of it.
 - A question about the creature is asked, even if it names a deed. "Can we sing?" is read as singing.
+- A question is offered if "I" or "we" is the second word either with or without a friend's name, as
+  in "Ann, I ask if it hops" and "Ann, can we eat the marshmallows?".
 - A line is read as one thing, which is the first that it names. A greeting or a shout can lead into
   a question, and "wait, throw the bacon" is read as a throw.
 - The whole line has to be plain, so one that names a second thing, or begins with "wait,", is

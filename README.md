@@ -83,7 +83,8 @@ line drops the offer and is read afresh. A remark or question with no topic is a
 questions as the story words them and the bare name of a scrap.
 
 Asking whether it likes something that it might fear is offered too, since `Do you like the dark?` is
-put as "Are you afraid of the dark?".
+put as "Are you afraid of the dark?". So is any question in a line whose second word is "I" or "we",
+such as `Can we eat the marshmallows?`.
 
 A reading can still be wrong, even one that's acted on at once: "Are you hurt?" is taken as "Are you
 going to hurt us?".

@@ -3,6 +3,7 @@ import unicode
 import ./betting
 import ./commands { Command }
 import ./plain
+import ./sentence { Sentence }
 import ./trials { Action }
 
 pub type Listener { pub readonly offer: Action? = none }  // What the latest line was taken to mean.
@@ -48,7 +49,21 @@ fn answer_in(line: Str) -> Answer? {
 
 fn read(line: Str, names: [Text]) -> Command {
   longest_first = names.sorted_by(name => -name.size)  // "Mary Pat" comes before "Mary".
-  read_bet(line, longest_first) else read_other(line, longest_first)
+  command = read_bet(line, longest_first) else read_other(line, longest_first)
+  if command is :act(:ask(question)) and may_be_about_campers(line, names) {
+    :offer(:ask(question))
+  } else {
+    command
+  }
+}
+
+// Whether the second word is "I" or "we". A friend's name may be the first word or come before it,
+// as in "Will we eat the sweets?" and "Will, can we eat the sweets?".
+fn may_be_about_campers(line: Str, names: [Text]) -> Bool {
+  Sentence(line).word(1) is some("i" | "we") or names.any(name => {
+    rest = Sentence(after_name(line, name) else return false)
+    [0, 1].any(at => rest.word(at) is some("i" | "we"))
+  })
 }
 
 // Returns none if the line isn't a bet.

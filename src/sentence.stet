@@ -56,6 +56,8 @@ pub fn Sentence.append(edit self, clause: Sentence) {
 
 pub fn Sentence.is_empty(self) -> Bool { @words.is_empty() }
 
+pub fn Sentence.word(self, at: Int) -> Str? { try @words.get(at) }
+
 // Returns how many words come before the earliest of these phrases, which have commas between them.
 // A phrase also matches its plural.
 pub fn Sentence.find(self, phrases: Str) -> Int? {
