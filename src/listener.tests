@@ -162,6 +162,34 @@ test "I or we doesn't hold up a deed, nor a question in which it isn't the secon
   expect read("Ann, are you bigger than I am?", ["Ann"]) == :act(:ask(:whether(:is_big)))
 }
 
+test "however the campers say that they go away, it's the same as walking away" {
+  campers = each("I", "We", "let's", "let’s", "lets", "let us", "Ann and I", "Ann, we", "ok we")
+  for aside in ["", "all", "just", "all just", "now", "then", "please", "all together"] {
+    for ending in ["", "!", " now", " again, please"] {
+      for names in [["Ann", "Bo", "Cy"], ["I", "We", "Let's"]] {
+        for verb in ["walk", "go"] {
+          expect read("{campers} {aside} {verb} away{ending}", names.map(name => copy name))
+            == :unclear(:no_escape)
+        }
+      }
+    }
+  }
+}
+
+test "telling the creature to go away still makes a din" {
+  line = each(
+    "Go away!",
+    "please just go away",
+    "Ann, go away!",
+    "we yell go away",
+    "I shout: go away",
+    "we bang the pans, go away!",
+    "we scare it away",
+  )
+  expect read(line, ["Ann", "We"]) == :act(:deed(:din))
+  expect read(each("we make it go away", "we clap as we go away"), []) == :offer(:deed(:din))
+}
+
 test "a bet is never an action, whoever makes it" {
   line = each("bet ", "Pat bets ", "bo: I bet ", "Bet ") + line_for(each(all_actions()))
   expect read(line, ["Pat", "Bo", "Bet"]) is :bet(_, _) | :unclear(:no_trait)
