@@ -65,7 +65,8 @@
 - A line of a million question marks takes no longer to read than a million bytes of words.
 - An answer to an offer may have spaces, periods or exclamation marks around it. "yes?" and
   "yes please" are read afresh.
-- Refusing to do something, or drawing back, as in "look away", takes no time.
+- Refusing to do something, or drawing back, as in "look away" or "we all go away", takes no time.
+  A bare "Go away!" is shouted at the creature, and makes a din.
 - Water, sand or earth on the fire banks it, and anything else but a scrap feeds it. So does an
   ember. Any other scrap that's thrown on the fire isn't understood.
 - The farewell goes by the explanations above it. The creature was fed if one says that it ate what

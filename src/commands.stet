@@ -105,7 +105,7 @@ pub fn parse(line: Str) -> Command {
   if is_negated(sentence, verb) and not asks_about_creature(sentence) { return :unclear(:negative) }
   match verb {
     :deed(deed) if is_reversed(sentence, deed) =>
-      :unclear(if deed == :approach { :no_escape } else { :negative })
+      :unclear(if deed is :approach | :din { :no_escape } else { :negative })
     :deed(:bank) if not is_about_fire(sentence) => put_out_as_bait(sentence, scrap)
     :deed(deed) => :act(:deed(deed))
     :throw if is_thrown_on_fire(sentence) => throw_on_fire(sentence, scrap)
@@ -164,8 +164,19 @@ fn is_reversed(sentence: Sentence, deed: Deed) -> Bool {
     :look => is_away
     :shine => is_away or sentence.has("turn off, switch off, flashlight off, torch off")
     :stoke => sentence.has("off the fire, out of the fire")
-    :listen | :sing | :din | :hide | :bank => false
+    :din => is_leaving(sentence)
+    :listen | :sing | :hide | :bank => false
   }
+}
+
+pub const campers = "i, we, lets, let us"
+
+// "We all go away" is what the campers do, where a bare "Go away!" is shouted at the creature.
+pub fn is_leaving(sentence: Sentence) -> Bool {
+  gist = sentence.without("all, together, please, just, now, then, again")
+  gist.find(campers.split(',').map(subject => "{subject} go away").join(",")) is some(at)
+    and gist.find(verb_phrases(:deed(:din))) is some(din_at)
+    and at < din_at
 }
 
 pub const fire_words = "fire, campfire, flame"

@@ -94,13 +94,20 @@ fn read_other(line: Str, names: [Text]) -> Command {
   judge(line)
 }
 
-// Returns what follows the name, if the line begins with it as a whole word, in any case.
+// Returns what follows the name, if the line begins with it as a name and a whole word, in any
+// case.
 fn after_name(line: Str, name: Str) -> Text? {
   lowered = unicode.lower(unicode.trim(line))
   rest = try lowered.strip_prefix(unicode.lower(unicode.trim(name)))
   (next, _) = try rest.bytes.decode_char(0)
   if unicode.is_letter(next) or next.is_digit() or next is '\'' | '’' { return none }
+  if is_ordinary_word(name, rest) { return none }
   copy rest.trim_chars(ascii_set(" ,:"))
+}
+
+// Whether the name is also a word that the rest would be misread without, as in "We go away".
+fn is_ordinary_word(name: Str, rest: Str) -> Bool {
+  Sentence(name).is_just(commands.campers) and commands.is_leaving(Sentence(name + rest))
 }
 
 fn judge(line: Str) -> Command {
