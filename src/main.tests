@@ -751,3 +751,72 @@ test "going away takes no time, but a bare Go away! makes a din" with scenarios 
       """
   })
 }
+
+test "a question that begins with Will or Can isn't that friend's deed" with scenarios {
+  input = """
+    Will it get closer
+    Will it hide
+    Will it go away
+    Will you hide
+    Can it sing
+    Will hides
+    Will it climb
+    Will, hide
+    quit
+    """
+  with_game(() => {
+    expect dialogue("--seed 3 Will Can", input) == """
+      --- 10 pm. The fire is high. Will, what do you do? ---
+
+      The storyteller heard: You shouted, "Did you hear me?"
+      Type yes if that's right, or say what you do instead.
+
+      --- 10 pm. The fire is high. Will, what do you do? ---
+
+      The storyteller heard: You shouted, "Did you hear me?"
+      Type yes if that's right, or say what you do instead.
+
+      --- 10 pm. The fire is high. Will, what do you do? ---
+
+      The storyteller heard: You shouted, "Did you hear me?"
+      Type yes if that's right, or say what you do instead.
+
+      --- 10 pm. The fire is high. Will, what do you do? ---
+
+      The storyteller heard: You shouted, "Did you hear me?"
+      Type yes if that's right, or say what you do instead.
+
+      --- 10 pm. The fire is high. Will, what do you do? ---
+
+      The storyteller heard: You shouted, "Did you hear me?"
+      Type yes if that's right, or say what you do instead.
+
+      --- 10 pm. The fire is high. Will, what do you do? ---
+
+      You crawl into the tent, and pretend that nobody's home. Outside, one by one,
+      your things are picked up and put down again.
+
+      (That rules out 636. It could still be any of 324 creatures.)
+
+      Time passes. Something creaks, and stops, and creaks again.
+
+      --- 11 pm. The fire is high. Can, what do you do? ---
+
+      "Do you climb?" you shout. "Knock once for yes, twice for no!" A knock. A
+      long, long wait. Another. No.
+
+      (That rules out 108. It could still be any of 216 creatures.)
+
+      --- Midnight. The fire is high. Will, what do you do? ---
+
+      You crawl into the tent, and pretend that nobody's home. It goes just as
+      before. Outside, one by one, your things are picked up and put down again.
+
+      (It could still be any of 216 creatures.)
+
+      --- 1 am. The fire is low. Can, what do you do? ---
+
+      You zip up the tent. Whatever it was, it will never have to decide.
+      """
+  })
+}
