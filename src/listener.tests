@@ -190,6 +190,26 @@ test "telling the creature to go away still makes a din" {
   expect read(each("we make it go away", "we clap as we go away"), []) == :offer(:deed(:din))
 }
 
+test "a question about the creature is read the same, whoever is playing" {
+  opener = each("Will", " CAN ", "Did")
+  subject = each("it", "you", "they", "the creature", "the eyes", "that thing")
+  for ending in all_actions().map(line_for)
+      + ["get closer", "go away", "sleep", "bet it hops", ""] {
+    for mark in ["", "?"] {
+      line = "{opener} {subject} {ending}{mark}"
+      expect read(line, ["Ann", "Will", "can", " Did "]) == read(line, [])
+    }
+  }
+}
+
+test "a friend whose name could begin a question can still be spoken to" {
+  names: List<Text> = ["Will", "Can", "Can He"]
+  name = each(names)
+  expect read(each("{name} hides", "{name}, hide"), names) == :act(:deed(:hide))
+  expect read(each("{name}, you hide", "{name} - you hide"), names) == :offer(:deed(:hide))
+  expect read("{name} bets it hops", names) == :bet(name, :gait(:hops))
+}
+
 test "a bet is never an action, whoever makes it" {
   line = each("bet ", "Pat bets ", "bo: I bet ", "Bet ") + line_for(each(all_actions()))
   expect read(line, ["Pat", "Bo", "Bet"]) is :bet(_, _) | :unclear(:no_trait)
