@@ -60,6 +60,8 @@
 - Any friend's name, in any case, is passed over at the start of a line if the rest is an action,
   whoever's turn it is, unless the line is a bet. So with Pat playing, "Pat hides" hides, and
   "pat it" still goes closer. A name alone may be a deed, so "Pat" and "Pat, go!" go closer too.
+- A name isn't passed over where it begins a question about the creature, as in "Will it hide", "Can
+  you sing" or "Will the creature get closer". After a pause, as in "Will, you hide", it's a name.
 - "Shout a question" and "study it" name no action, and take no time. The first asks for the
   question, and the second isn't understood.
 - A line of a million question marks takes no longer to read than a million bytes of words.

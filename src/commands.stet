@@ -130,16 +130,18 @@ fn verb_in(sentence: Sentence) -> Verb? {
 
 // "Can it sing" and "You sing?" are questions, but "Can we sing?" is something to do.
 fn asks_about_creature(sentence: Sentence) -> Bool {
-  if sentence.find(auxiliaries) == 0 and sentence.find("{creature_words}, there") == 1 {
-    return true
-  }
+  if begins_as_question(sentence) { return true }
 
   sentence.has_question_mark
     and sentence.first_named(verbs, verb_phrases) is some(verb)
     and sentence.until("{verb_phrases(verb)}, i, we").has(creature_words)
 }
 
-const auxiliaries =
+pub fn begins_as_question(sentence: Sentence) -> Bool {
+  sentence.find(auxiliaries) == 0 and sentence.find("{creature_words}, there") == 1
+}
+
+pub const auxiliaries =
   "is, isnt, are, arent, was, wasnt, were, does, doesnt, did, didnt, has, hasnt, can, cant, "
     + "could, couldnt, will, wont, would, wouldnt, should, might, must"
 

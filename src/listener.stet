@@ -105,9 +105,15 @@ fn after_name(line: Str, name: Str) -> Text? {
   copy rest.trim_chars(ascii_set(" ,:"))
 }
 
-// Whether the name is also a word that the rest would be misread without, as in "We go away".
+// Whether the name is also a word that the rest would be misread without, as in "We go away" and
+// "Will it hide". After a pause, as in "Will, you hide", it doesn't begin a question.
 fn is_ordinary_word(name: Str, rest: Str) -> Bool {
-  Sentence(name).is_just(commands.campers) and commands.is_leaving(Sentence(name + rest))
+  word = Sentence(name)
+  if word.is_just(commands.campers) { return commands.is_leaving(Sentence(name + rest)) }
+
+  word.is_just(commands.auxiliaries)
+    and unicode.trim(rest).get(0)?.is_letter() == true
+    and commands.begins_as_question(Sentence(name + rest))
 }
 
 fn judge(line: Str) -> Command {
