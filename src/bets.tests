@@ -250,7 +250,7 @@ test "a lone player's open bets are settled after sleep" with scenarios {
 
       For all that you know so far:
         It's the size of a teapot or a sheepdog or a pony or a haystack.
-        It has seven or two or three eyes.
+        It has two or three or seven eyes.
         It prowls or hops or slithers or climbs.
         It eats sweets or spoons or embers.
         It fears fire or loud noises or the dark or being alone.

@@ -820,3 +820,53 @@ test "a question that begins with Will or Can isn't that friend's deed" with sce
       """
   })
 }
+
+test "thinking keeps its choices in order as clues come in" with scenarios {
+  input = """
+    stone
+    marshmallow
+    think
+    quit
+    """
+  with_game(() => {
+    expect dialogue("--seed 5", input) == """
+      --- 10 pm. The fire is high. What do you do? ---
+
+      You throw a stone, just wide of the eyes. The eyes rise. They go on rising,
+      until they are higher than the tent.
+
+      (That rules out 540. It could still be any of 420 creatures.)
+
+      Time passes. There is a slow scratching, like a fingernail on a door.
+
+      --- 11 pm. The fire is high. What do you do? ---
+
+      You lob a warm marshmallow toward the eyes. A low, rolling sound comes back to
+      you. It is very like a purr.
+
+      (That rules out 240. It could still be any of 180 creatures.)
+
+      --- Midnight. The fire is high. What do you do? ---
+
+      10 pm, by a high fire. You threw a stone. The eyes rise. They go on rising,
+      until they are higher than the tent.
+
+      10 pm, by a high fire. Time passed. There is a slow scratching, like a
+      fingernail on a door.
+
+      11 pm, by a high fire. You threw a marshmallow. A low, rolling sound comes
+      back to you. It is very like a purr.
+
+      For all that you know so far:
+        It's the size of a teapot or a sheepdog or a pony or a haystack.
+        It has two or three or seven eyes.
+        It prowls or hops or slithers or climbs.
+        It eats meat or sweets or socks or spoons or embers.
+        It fears fire or loud noises or the dark or being alone.
+
+      --- Midnight. The fire is high. What do you do? ---
+
+      You zip up the tent. Whatever it was, it will never have to decide.
+      """
+  })
+}
