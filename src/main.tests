@@ -327,10 +327,11 @@ test "the tally counts the creatures that fit the page, and those that have just
   })
 }
 
-// Expects the line to offer each of the options that's in some creature's description, just once.
+// Expects the line to offer each of the options that's in some creature's description, just once
+// and in the order given.
 fn expect_options(line: Str, lead: Str, options: [Str], descriptions: [Text]) {
   open = options.filter(option => descriptions.any(text => text.contains("{lead} {option}")))
-  expect line.split_text(" or ").list().sorted() == open.sorted()
+  expect line.split_text(" or ").list() == open
 }
 
 fn expect_possibilities(paragraph: Str, possible: [Creature]) {
@@ -369,7 +370,7 @@ fn expect_possibilities(paragraph: Str, possible: [Creature]) {
   )
 }
 
-test "thinking offers every size, eye count, gait, food and fear that fits the page, and no other" (
+test "thinking offers just the sizes, eye counts, gaits, foods and fears that fit the page, in order" (
   seed: u32,
   picks: [u8; 7],
 ) with scenarios {
