@@ -25,6 +25,7 @@
 14. Until two noes turn a no into a yes, a seed tells just the story that it would without that rule.
 15. Dawn comes early only for a line that README.md's rule for sleep allows, or at the end of the
     input.
+16. `think` always lists what's left in the order that it has before any action, whatever the clues.
 
 ## Other rules
 - A night is eight actions, of an hour each. A line that isn't understood takes no time.

@@ -8,7 +8,7 @@ import ./friends
 import ./hours { Hour }
 import ./noises { Noise }
 import ./storyteller { Clue, Storyteller }
-import ./traits { Trait }
+import ./traits { Part, Trait }
 import ./trials { Action, Trial }
 
 const hours_of_fuel = 3
@@ -191,11 +191,11 @@ pub fn Night.think(self) -> List<Text> {
   suspects = @teller.suspects
   possibilities = [
     "For all that you know so far:",
-    "  It's the size of {alternatives(suspects, beast => beast.bulk.likeness)}.",
-    "  It has {alternatives(suspects, beast => beast.eyes.name)} eyes.",
-    "  It {alternatives(suspects, beast => beast.gait.name)}.",
-    "  It eats {alternatives(suspects, beast => beast.appetite.food)}.",
-    "  It fears {alternatives(suspects, beast => beast.fear.cause)}.",
+    "  It's the size of {alternatives(suspects, :bulk)}.",
+    "  It has {alternatives(suspects, :eyes)} eyes.",
+    "  It {alternatives(suspects, :gait)}.",
+    "  It eats {alternatives(suspects, :appetite)}.",
+    "  It fears {alternatives(suspects, :fear)}.",
   ]
 
   var thoughts = @teller.clues.map(clue => clue.recap()) + [possibilities.join("\n")]
@@ -203,8 +203,12 @@ pub fn Night.think(self) -> List<Text> {
   thoughts
 }
 
-fn alternatives(suspects: [Creature], part: fn(Creature) -> Text) -> Text {
-  Set.of(suspects.map(part)).keys().join(" or ")
+// The choices come in the order of all traits, so the clues can only take some out.
+fn alternatives(suspects: [Creature], part: Part) -> Text {
+  traits.all
+    .filter(trait => trait.part() == part and suspects.any(beast => trait.is_true_of(beast)))
+    .map(trait => trait.label())
+    .join(" or ")
 }
 
 pub fn Night.end(edit self, names: [Text]) -> List<Text> {

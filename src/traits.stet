@@ -55,6 +55,15 @@ pub spec fn Trait.example(self) -> Creature {
   }
 }
 
+// How think lists it among the other choices for its part.
+pub table Trait.label(self) -> Text {
+  :bulk(bulk)         => bulk.likeness
+  :eyes(eyes)         => eyes.name
+  :gait(gait)         => gait.name
+  :appetite(appetite) => appetite.food
+  :fear(fear)         => fear.cause
+}
+
 pub table Trait.wording(self) -> Text {
   :bulk(bulk)         => "it's the size of {bulk.likeness}"
   :eyes(eyes)         => "it has {eyes.name} eyes"
