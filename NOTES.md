@@ -77,8 +77,8 @@
 - More than eight names, or a blank one, are refused with exit status 2 and one line on standard
   error. A name of only tabs or other whitespace is blank too.
 - Scraps and firewood never run out.
-- The rule for sleep in README.md is taken to the letter. A tab, a comma or a second space between
-  the words spoils the line, and so does a friend's name.
+- The rule for sleep in README.md is taken to the letter. A tab, a comma or a friend's name spoils
+  the line, and so does a second space between its words.
 - The end of the input brings dawn, as `sleep` does. `quit` reveals nothing.
 - A bet can't be taken back, so it's placed only if each of its words belongs to one trait or is
   filler, such as "that" or "it". "I bet it's bigger than a pony" and "I bet it hops about" are

@@ -120,8 +120,10 @@ storyteller aims for eerie until midnight, dire until 3 am, and then calm.
   cause it.
 - The creature counts as fed just when it's thrown its own food, and a noise that comes unasked never
   counts as your frightening it. That its farewell goes by this is only tested.
-- The program never finishes normally without dawn, unless you quit. That dawn doesn't come too soon
-  is only tested.
+- The program never finishes normally without dawn, unless you quit.
+- Each action moves the clock on by one hour. Dawn comes early only at the end of the input, or if
+  the latest line passes the check for sleep, whoever is playing. That the check matches the rule
+  under "Sleep", and that each line that the rule allows does bring sleep, are only tested.
 - The prompt before each action, each hour's paragraphs, what `think` says and the ending are all
   passed on to be printed.
 
@@ -146,8 +148,8 @@ storyteller aims for eerie until midnight, dire until 3 am, and then calm.
 - What a bet is worth, whose it is, and what the news, the list and the totals say are only tested.
 
 **Where the proofs stop**
-- They begin once a line has been read as an action, a bet, a yes, a no, sleep or quit, and end where
-  paragraphs are handed over to be printed.
+- Apart from that check for sleep, they begin once a line has been read as an action, a bet, a yes, a
+  no or quit. They end where paragraphs are handed over to be printed.
 - They don't read English, yours or the story's. What a creature "would do" is whatever
   `trials.react` says, and a sentence that said the wrong thing would still pass them.
 - They say what an action, a bet or `think` does when it's carried out. That each one you type is
@@ -160,7 +162,8 @@ storyteller aims for eerie until midnight, dire until 3 am, and then calm.
 ## What's only tested
 On generated nights, played through the whole program and judged by the printed page:
 - That the tally's words and numbers match the creatures that fit the page.
-- That the five lines of possibilities in `think` offer all that fits, and nothing else.
+- That the five lines of possibilities in `think` offer all that fits and nothing else, always in the
+  same order.
 - That the creature which dawn names did all that was printed, and that the explanations are printed
   whole and in order.
 - That a third no in a row is printed just when no harmless creature that fits would say yes.
@@ -182,13 +185,17 @@ And by samples or examples:
   is measured over 200 nights, and a single night can go against it.
 - Understanding typed lines. Actions are tried in pairs, refused, asked about and aimed elsewhere,
   in a few wordings each. A line is read by its keywords, so an unusual one can still be misread.
+- Which lines bring sleep. Each part of such a line is tried in ways that the rule does and doesn't
+  allow, in every combination.
+- That "we go away" takes no time, and that "Will it hide" is read the same whoever is playing.
 - Reading bets. Every trait is tried in its usual wordings, with every other trait, and denied.
 - Which lines are offered. Every action is tried with stray words, with every other action, and after
-  a friend's name. What `help` and this page suggest is tried as it's written.
+  a friend's name. Every question is tried with "I" or "we" as the second word, and every fear with
+  "like". What `help` and this page suggest is tried as it's written.
 - That more than eight names or a blank one are refused, and that punctuation doesn't make a long
   line slow. A megabyte of short clauses that each have a keyword still takes a few seconds.
-- That the clock moves on, the length of the night, when the fire burns low, when noises come,
-  the picture, and that wrapping loses no words.
+- The length of the night, when the fire burns low, when noises come, the picture, and that wrapping
+  loses no words.
 
 No rule is left to a check at run time.
 
