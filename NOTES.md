@@ -1,10 +1,5 @@
 # Notes
 
-## Open questions about the spec
-- **Should a question be offered wherever "can we" or "can I" comes in it?** The rule goes by the
-  second word, and is built just so. "Hey, can we eat the marshmallows?" and "We eat marshmallows?"
-  are therefore still shouted at once, as "Do you eat sweets?".
-
 ## Rules that must always hold
 1. At least one creature fits everything we've been told so far.
 2. The creature we see at dawn agrees with every clue, including how many eyes we counted.
@@ -66,12 +61,12 @@
 - "Shout a question" and "study it" name no action, and take no time. The first asks for the
   question, and the second isn't understood.
 - A line of a million question marks takes no longer to read than a million bytes of words.
-- An answer to an offer may have spaces, periods or exclamation marks around it. "yes?" and
-  "yes please" are read afresh.
+- An answer to an offer may have periods or exclamation marks right next to it, and spaces outside
+  those. "yes?" and "yes please" are read afresh.
 - Refusing to do something, or drawing back, as in "look away" or "we all go away", takes no time.
   A bare "Go away!" is shouted at the creature, and makes a din.
-- Water, sand or earth on the fire banks it, and anything else but a scrap feeds it. So does an
-  ember. Any other scrap that's thrown on the fire isn't understood.
+- Throwing water, sand, dirt or earth on the fire banks it. Throwing an ember on it, or anything else
+  that isn't a scrap, feeds it. Any other scrap that's thrown on the fire isn't understood.
 - The farewell goes by the explanations above it. The creature was fed if one says that it ate what
   was thrown, and frightened if one says that the campers set off its fear, even by a question.
 - More than eight names, or a blank one, are refused with exit status 2 and one line on standard
@@ -85,7 +80,8 @@
   refused as naming no trait.
 - A bet may name a food or a fear as a question does, so "it eats bacon" is a bet that it eats meat.
 - A bet drops an offer, even if it's refused.
-- Only a friend's name may come before a bet. With no Zed playing, "Zed bets it hops" isn't a bet.
+- No word but a friend's name may come before a bet, though symbols and emoji may. With no Zed
+  playing, "Zed bets it hops" isn't a bet.
 - A line that begins with "bet" is never an action. So with a friend called Bet, "Bet hides" is
   refused as a bet, and "Bet bets it hops" is Bet's.
 - A name before "bet" is always the bettor's. So with a friend called I or We, "I bet it hops" or

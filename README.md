@@ -86,8 +86,19 @@ Asking whether it likes something that it might fear is offered too, since `Do y
 put as "Are you afraid of the dark?". So is any question in a line whose second word is "I" or "we",
 such as `Can we eat the marshmallows?`.
 
-A reading can still be wrong, even one that's acted on at once: "Are you hurt?" is taken as "Are you
-going to hurt us?".
+## Known limits
+- A reading can be wrong, even one that's acted on at once. `Are you hurt?` is taken as "Are you
+  going to hurt us?".
+- Only the second word marks a question as being about the campers, so `Hey, can we eat the
+  marshmallows?` is shouted at once, as "Do you eat sweets?".
+- `yes !` and `... yes` drop an offer, because of the space between the word and its punctuation.
+- A bet passes over symbols and emoji. `I bet it has >2 eyes` is a bet on exactly two, and with no
+  friend called 🐻, `🐻 bets it hops` is placed for whoever's turn it is.
+- With Zoë and Zoe playing, Zoë's bet goes to Zoe if her accent is typed as its own character.
+- `pour water on the fire` isn't understood, though `throw water on the fire` banks it.
+- `feed the embers` throws an ember to the creature.
+- `quit?` quits, in spite of its question mark.
+- Two noes can make a bet a sure thing, since you can bet on a trait and then ask about it.
 
 ## What's proved
 These hold whatever is tried, and in whatever order. A *harmless* creature is one that doesn't eat
