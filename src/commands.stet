@@ -137,16 +137,23 @@ fn asks_about_creature(sentence: Sentence) -> Bool {
     and sentence.until("{verb_phrases(verb)}, i, we").has(creature_words)
 }
 
-pub fn begins_as_question(sentence: Sentence) -> Bool {
-  sentence.find(auxiliaries) == 0 and sentence.find("{creature_words}, there") == 1
+fn begins_as_question(sentence: Sentence) -> Bool {
+  sentence.find(auxiliaries) == 0 and sentence.find(subjects) == 1
 }
 
-pub const auxiliaries =
+// Whether this word makes a question of what follows it, as "will" does of "it hide".
+pub fn opens_question(word: Sentence, rest: Str) -> Bool {
+  word.is_just(auxiliaries) and Sentence(rest).find(subjects) == 0
+}
+
+const auxiliaries =
   "is, isnt, are, arent, was, wasnt, were, does, doesnt, did, didnt, has, hasnt, can, cant, "
     + "could, couldnt, will, wont, would, wouldnt, should, might, must"
 
 const creature_words = "you, it, its, he, she, they, that, this, those, anyone, anybody, "
   + "the creature, the thing, the eye"
+
+const subjects = "{creature_words}, there"
 
 // It's named after the verb, or else before, as in "pick up a stone and throw it". It isn't what
 // the campers aim at, or what they hold back.
@@ -171,11 +178,20 @@ fn is_reversed(sentence: Sentence, deed: Deed) -> Bool {
   }
 }
 
-pub const campers = "i, we, lets, let us"
+const campers = "i, we, lets, let us"
+const asides = "all, together, please, just, now, then, again"
 
 // "We all go away" is what the campers do, where a bare "Go away!" is shouted at the creature.
-pub fn is_leaving(sentence: Sentence) -> Bool {
-  gist = sentence.without("all, together, please, just, now, then, again")
+fn is_leaving(sentence: Sentence) -> Bool { says_campers_go(sentence.without(asides)) }
+
+// Whether this word stands for the campers, and what follows it has them going away.
+pub fn is_who_leaves(word: Sentence, rest: Str) -> Bool {
+  if not word.is_just(campers) { return false }
+  gist = Sentence(rest).without(asides)
+  gist.find("go away") == 0 or says_campers_go(gist)
+}
+
+fn says_campers_go(gist: Sentence) -> Bool {
   gist.find(campers.split(',').map(subject => "{subject} go away").join(",")) is some(at)
     and gist.find(verb_phrases(:deed(:din))) is some(din_at)
     and at < din_at

@@ -1,7 +1,7 @@
 // Hears each line in turn, and asks before an hour is spent on a guess.
-import unicode
 import ./betting
 import ./commands { Command }
+import ./naming { NamedLine }
 import ./plain
 import ./sentence { Sentence }
 import ./trials { Action }
@@ -48,9 +48,9 @@ fn answer_in(line: Str) -> Answer? {
 }
 
 fn read(line: Str, names: [Text]) -> Command {
-  longest_first = names.sorted_by(name => -name.size)  // "Mary Pat" comes before "Mary".
-  command = read_bet(line, longest_first) else read_other(line, longest_first)
-  if command is :act(:ask(question)) and may_be_about_campers(line, names) {
+  cuts = naming.cuts(line, names)
+  command = read_bet(line, cuts) else read_other(line, cuts)
+  if command is :act(:ask(question)) and may_be_about_campers(line, cuts) {
     :offer(:ask(question))
   } else {
     command
@@ -59,18 +59,17 @@ fn read(line: Str, names: [Text]) -> Command {
 
 // Whether the second word is "I" or "we". A friend's name may be the first word or come before it,
 // as in "Will we eat the sweets?" and "Will, can we eat the sweets?".
-fn may_be_about_campers(line: Str, names: [Text]) -> Bool {
-  Sentence(line).word(1) is some("i" | "we") or names.any(name => {
-    rest = Sentence(after_name(line, name) else return false)
+fn may_be_about_campers(line: Str, cuts: [NamedLine]) -> Bool {
+  Sentence(line).word(1) is some("i" | "we") or cuts.any(cut => {
+    rest = Sentence(cut.rest)
     [0, 1].any(at => rest.word(at) is some("i" | "we"))
   })
 }
 
 // Returns none if the line isn't a bet.
-fn read_bet(line: Str, names: [Text]) -> Command? {
-  for name in names {
-    rest = after_name(line, name) else continue
-    if betting.terms_in(rest) is some(terms) { return bet_on(terms, name) }
+fn read_bet(line: Str, cuts: [NamedLine]) -> Command? {
+  for cut in cuts {
+    if betting.terms_in(cut.rest) is some(terms) { return bet_on(terms, cut.name) }
   }
 
   bet_on(try betting.terms_in(line), none)
@@ -81,10 +80,9 @@ fn bet_on(terms: Str, named: Text?) -> Command {
 }
 
 // A friend's name that begins the line is passed over, if the rest is an action.
-fn read_other(line: Str, names: [Text]) -> Command {
-  for name in names {
-    rest = after_name(line, name) else continue
-    command = judge(rest)
+fn read_other(line: Str, cuts: [NamedLine]) -> Command {
+  for cut in cuts {
+    command = judge(cut.rest)
     if command is :act(_) { return command }
 
     // Almost any rest with a question mark is offered, so a plain question keeps its first word.
@@ -92,28 +90,6 @@ fn read_other(line: Str, names: [Text]) -> Command {
   }
 
   judge(line)
-}
-
-// Returns what follows the name, if the line begins with it as a name and a whole word, in any
-// case.
-fn after_name(line: Str, name: Str) -> Text? {
-  lowered = unicode.lower(unicode.trim(line))
-  rest = try lowered.strip_prefix(unicode.lower(unicode.trim(name)))
-  (next, _) = try rest.bytes.decode_char(0)
-  if unicode.is_letter(next) or next.is_digit() or next is '\'' | '’' { return none }
-  if is_ordinary_word(name, rest) { return none }
-  copy rest.trim_chars(ascii_set(" ,:"))
-}
-
-// Whether the name is also a word that the rest would be misread without, as in "We go away" and
-// "Will it hide". After a pause, as in "Will, you hide", it doesn't begin a question.
-fn is_ordinary_word(name: Str, rest: Str) -> Bool {
-  word = Sentence(name)
-  if word.is_just(commands.campers) { return commands.is_leaving(Sentence(name + rest)) }
-
-  word.is_just(commands.auxiliaries)
-    and unicode.trim(rest).get(0)?.is_letter() == true
-    and commands.begins_as_question(Sentence(name + rest))
 }
 
 fn judge(line: Str) -> Command {

@@ -1,3 +1,4 @@
+import unicode
 import ./asking
 import ./commands { line_for }
 import ./creature { Fear }
