@@ -47,23 +47,10 @@ fn answer_in(line: Str) -> Answer? {
   }
 }
 
+// Reads a line that isn't the answer to an offer.
 fn read(line: Str, names: [Text]) -> Command {
   cuts = naming.cuts(line, names)
-  command = read_bet(line, cuts) else read_other(line, cuts)
-  if command is :act(:ask(question)) and may_be_about_campers(line, cuts) {
-    :offer(:ask(question))
-  } else {
-    command
-  }
-}
-
-// Whether the second word is "I" or "we". A friend's name may be the first word or come before it,
-// as in "Will we eat the sweets?" and "Will, can we eat the sweets?".
-fn may_be_about_campers(line: Str, cuts: [NamedLine]) -> Bool {
-  Sentence(line).word(1) is some("i" | "we") or cuts.any(cut => {
-    rest = Sentence(cut.rest)
-    [0, 1].any(at => rest.word(at) is some("i" | "we"))
-  })
+  read_bet(line, cuts) else command_for(best_reading(line, cuts), line, cuts)
 }
 
 // Returns none if the line isn't a bet.
@@ -79,28 +66,50 @@ fn bet_on(terms: Str, named: Text?) -> Command {
   if betting.trait_in(terms) is some(trait) { :bet(named, trait) } else { :unclear(:no_trait) }
 }
 
-// A friend's name that begins the line is passed over, if the rest is an action.
-fn read_other(line: Str, cuts: [NamedLine]) -> Command {
-  for cut in cuts {
-    command = judge(cut.rest)
-    if command is :act(_) { return command }
+// What some words mean, and whether that's an action which accounts for all of them.
+data Reading { meaning: Command, is_plain: Bool }
 
-    // Almost any rest with a question mark is offered, so a plain question keeps its first word.
-    if command is :offer(_) and judge(line) is not :act(:ask(_)) { return command }
-  }
+fn Reading.new(words: Str) -> Reading {
+  claim result.is_plain == (result.meaning is :act(action) and plain.is_plain(words, action))
 
-  judge(line)
+  meaning = commands.parse(words)
+  Reading { meaning, is_plain: meaning is :act(action) and plain.is_plain(words, action) }
 }
 
-fn judge(line: Str) -> Command {
-  claim if result is :act(action) { plain.is_plain(line, action) }
+fn Reading.is_plain_question(self) -> Bool { @is_plain and @meaning is :act(:ask(_)) }
 
-  command = commands.parse(line)
-  if command is :act(action) and not plain.is_plain(line, action) {
-    :offer(action)
-  } else {
-    command
+// A friend's name is passed over if the rest is an action. Otherwise the whole line is read.
+fn best_reading(line: Str, cuts: [NamedLine]) -> Reading {
+  for cut in cuts {
+    reading = Reading(cut.rest)
+    if reading.meaning is not :act(_) { continue }
+
+    // Almost any rest with a question mark is an action, so a plain question keeps its first word.
+    if reading.is_plain or not Reading(line).is_plain_question() { return reading }
   }
+
+  Reading(line)
+}
+
+// This is the only place where an action becomes an offer. It does so if it isn't plain, or if it's
+// a question that may be about the campers.
+fn command_for(reading: Reading, line: Str, cuts: [NamedLine]) -> Command {
+  claim if result is :act(action) { reading.meaning == :act(action) and reading.is_plain }
+
+  match reading.meaning {
+    :act(action) if not reading.is_plain => :offer(action)
+    :act(:ask(question)) if may_be_about_campers(line, cuts) => :offer(:ask(question))
+    else => reading.meaning
+  }
+}
+
+// Whether the second word is "I" or "we". A friend's name may be the first word or come before it,
+// as in "Will we eat the sweets?" and "Will, can we eat the sweets?".
+fn may_be_about_campers(line: Str, cuts: [NamedLine]) -> Bool {
+  Sentence(line).word(1) is some("i" | "we") or cuts.any(cut => {
+    rest = Sentence(cut.rest)
+    [0, 1].any(at => rest.word(at) is some("i" | "we"))
+  })
 }
 
 pub fn offer_text(action: Action) -> Text {
