@@ -1,8 +1,8 @@
 import random
 import server/scenarios
-import ./commands { line_for }
 import ./trials
-import ./main { Scene, actions_for, dialogue, scenes, transcript, with_game }
+import ./testing/game { Scene, dialogue, scenes, transcript, with_game }
+import ./testing/samples { actions_for, line_for }
 
 test "a bet names one trait, takes no time, and is a friend's only one on that part"
     with scenarios {

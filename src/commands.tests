@@ -1,16 +1,4 @@
-import ./trials { all_actions, all_questions }
-
-pub fn line_for(action: Action) -> Text {
-  match action {
-    :count_eyes => "count"
-    :throw(scrap) => "throw {scrap.noun}"
-    :ask(question) => question.wording()
-    :deed(:shine) => "shine the flashlight"
-    :deed(:approach) => "go closer"
-    :deed(deed) => deed.name
-    :overhear(_) => panic("a noise can't be typed")
-  }
-}
+import ./testing/samples { all_actions, all_questions, line_for }
 
 test "scraps are thrown, in the campers' own words" {
   expect parse("throw bacon") == :act(:throw(:bacon))

@@ -1,7 +1,8 @@
 import random
 import ./creature
 import ./storyteller { Storyteller }
-import ./trials { Action, Trial, all_trials }
+import ./trials { Action, Trial }
+import ./testing/samples { all_trials }
 
 test "every picture has the creature's number of eyes" {
   for beast in creature.all() { expect picture(beast).count("O") == beast.eyes.count }

@@ -1,8 +1,7 @@
 import unicode
 import ./asking
-import ./commands { line_for }
 import ./creature { Fear }
-import ./trials { all_actions, all_questions }
+import ./testing/samples { all_actions, all_questions, line_for }
 
 fn after_offer(line: Str) -> Command {
   var listener = Listener.new()

@@ -92,7 +92,7 @@ fn play(seed: u64, names: [Text]) {
   page.print(camp.end(names))
 }
 
-fn main() -> u8 {
+pub fn main() -> u8 {
   options = cli.read<Options>("eyes") catch e { return cli.report(e) }
   if options.names.size > Hour.all.size {
     return io.report(2, "eyes: a night has turns for only eight friends")

@@ -1,23 +1,9 @@
 import server/scenarios { becomes_true, run_command, start_command }
-import ./commands { line_for }
 import ./creature { Creature }
-import ./fire { Fire }
 import ./noises { Noise }
-import ./trials { Action, Trial, all_actions }
-
-pub fn with_game(scene: fn()) { scenarios.run(main, autostart: false, scene) }
-
-pub fn transcript(arguments: Str, input: Str) -> Text {
-  outcome = run_command(arguments, input: input)
-  expect outcome.exit_code == 0 and outcome.stderr == ""
-  outcome.stdout
-}
-
-// All that's printed from the first prompt on.
-pub fn dialogue(arguments: Str, input: Str) -> Text {
-  story = transcript(arguments, input)
-  story[(story.find_bytes("--- ") else panic("there is always a prompt"))..].trim_end()
-}
+import ./trials { Action, Trial }
+import ./testing/game { Scene, dialogue, scenes, transcript, with_game }
+import ./testing/samples { actions_for, all_actions, line_for }
 
 test "the night lasts eight actions, and other lines take no time" with scenarios {
   with_game(() => {
@@ -271,40 +257,6 @@ test "the fire can be tended, and banked down" with scenarios {
   })
 }
 
-// The rest of these tests go by the printed page alone, as a suspicious player would.
-
-// A prompt or the dawn, and the paragraphs below it, each joined into one line.
-pub data Scene { heading: Text, paragraphs: List<Text> }
-
-pub fn scenes(story: Str) -> List<Scene> {
-  var found = List<Scene>()
-  for wrapped in story.split_text("\n\n") {
-    paragraph = wrapped.words().list().join(" ")
-    if paragraph.starts_with("---") {
-      found.push(Scene { heading: paragraph, paragraphs: [] })
-    } else if not found.is_empty() and not paragraph.is_empty() {
-      found[found.size - 1].paragraphs.push(paragraph)
-    }
-  }
-
-  found
-}
-
-pub fn Scene.fire(self) -> Fire {
-  if @heading.contains("The fire is high.") { :high } else { :low }
-}
-
-pub fn actions_for(picks: [u8]) -> List<Action> {
-  choices = all_actions()
-  picks.map(pick => choices[Int(pick) % choices.size])
-}
-
-// The creatures that would have done what the scene says came of the action.
-pub fn Scene.narrow(self, possible: [Creature], action: Action) -> List<Creature> {
-  trial = Trial { action, fire: @fire() }
-  possible.filter(beast => @paragraphs[0].contains(trials.react(beast, trial).sign.text()))
-}
-
 test "the tally counts the creatures that fit the page, and those that have just stopped fitting" (
   seed: u32,
   picks: [u8; 8],
@@ -411,11 +363,6 @@ fn Scene.events(self, action: Action) -> List<Action> {
   })
 
   [action] + overheard
-}
-
-// How a clue from this scene should begin when it's recalled, such as "10 pm, by a high fire."
-pub fn Scene.dateline(self) -> Text {
-  "{@heading.trim_prefix("--- ").cut('.').0}, by a {@fire().name} fire."
 }
 
 test "the creature at dawn did all that was printed, and all of it is explained" (

@@ -1,6 +1,6 @@
 import ./deeds { Deed }
 import ./signs { Dread }
-import ./trials { all_actions }
+import ./testing/samples { all_actions }
 
 const listen = Action.deed(:listen)
 

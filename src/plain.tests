@@ -1,6 +1,5 @@
-import ./commands { line_for }
 import ./scraps { Scrap }
-import ./trials { all_actions }
+import ./testing/samples { all_actions, line_for }
 
 fn reads_plainly(line: Str) -> Bool {
   :act(action) = commands.parse(line) else panic("the line should be read as an action")

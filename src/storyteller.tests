@@ -1,7 +1,7 @@
 import server/scenarios
-import ./commands { line_for }
-import ./main { dialogue, scenes, transcript, with_game }
-import ./trials { Action, all_actions, all_trials }
+import ./trials { Action }
+import ./testing/game { dialogue, scenes, transcript, with_game }
+import ./testing/samples { all_actions, all_trials, line_for }
 
 const bacon = Trial { action: :throw(:bacon), fire: :high }
 

@@ -1,30 +1,5 @@
 import ./creature { Appetite, Fear, Gait }
-import ./questions { Guess, Topic }
-
-pub fn all_questions() -> List<Question> {
-  var guesses: List<Guess> = [:is_big, :is_small]
-  guesses.extend(Appetite.all.map(appetite => Guess.eats(appetite)))
-  guesses.extend(Gait.all.map(gait => Guess.moves(gait)))
-  guesses.extend(Fear.all.map(fear => Guess.fears(fear)))
-  guesses.map(guess => Question.whether(guess)) + Topic.all.map(topic => Question.open(topic))
-}
-
-// All that the campers can choose to do.
-pub fn all_actions() -> List<Action> {
-  var actions: List<Action> = [:count_eyes]
-  actions.extend(Scrap.all.map(scrap => Action.throw(scrap)))
-  actions.extend(all_questions().map(question => Action.ask(question)))
-  actions.extend(Deed.all.map(deed => Action.deed(deed)))
-  actions
-}
-
-pub fn all_trials() -> List<Trial> {
-  actions = all_actions() + Noise.all.map(noise => Action.overhear(noise))
-  actions.flat_map(action => Fire.all.map(fire => Trial { action, fire }))
-}
-
-// The tests below go through this list, so a new kind of action mustn't be left off it.
-test "the list of trials is complete" (trial: Trial) { expect all_trials().has(trial) }
+import ./testing/samples { all_trials }
 
 test "whatever the campers try tells some creatures from others, and a noise tells none" {
   for trial in all_trials() {
