@@ -2,7 +2,7 @@ import random
 import server/scenarios
 import ./trials
 import ./testing/game { Scene, dialogue, scenes, transcript, with_game }
-import ./testing/samples { actions_for, line_for }
+import ./testing/samples { draw_actions, line_for }
 
 test "a bet names one trait, takes no time, and is a friend's only one on that part"
     with scenarios {
@@ -783,10 +783,11 @@ test "a night with bets is the night without them, and what the model says of th
     with scenarios {
   is_alone = each(false, true)
   hours = each(3, 8)
-  var rng = random.new(seed)  // Generated lists lean toward the same few bets and actions.
+  var rng = random.new(seed)  // Generated lists lean toward the same few bets.
   arguments = "--seed {seed}" + if is_alone { "" } else { " Cy Ann CY Bo" }
   turns: List<Text> = if is_alone { ["You"] } else { ["Cy", "Ann", "Cy", "Bo"] }
-  actions = actions_for(List.filled_by(hours, _ => u8(rng.below(256))))
+  var actions = draw_actions(:even, random.stream(seed, 1))
+  actions.truncate(hours)
   with_game(() => {
     unswayed =
       scenes(transcript(arguments, actions.map(action => "think\n{line_for(action)}\n").join("")))

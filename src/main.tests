@@ -1,9 +1,10 @@
+import random
 import server/scenarios { becomes_true, run_command, start_command }
 import ./creature { Creature }
 import ./noises { Noise }
 import ./trials { Action, Trial }
 import ./testing/game { Scene, dialogue, scenes, transcript, with_game }
-import ./testing/samples { actions_for, all_actions, line_for }
+import ./testing/samples { Mix, all_actions, draw_actions, line_for }
 
 test "the night lasts eight actions, and other lines take no time" with scenarios {
   with_game(() => {
@@ -259,9 +260,10 @@ test "the fire can be tended, and banked down" with scenarios {
 
 test "the tally counts the creatures that fit the page, and those that have just stopped fitting" (
   seed: u32,
-  picks: [u8; 8],
+  mix: Mix,
+  draw: u64,
 ) with scenarios {
-  actions = actions_for(picks)
+  actions = draw_actions(mix, random.new(draw))
   with_game(() => {
     story = scenes(transcript("--seed {seed}", actions.map(line_for).join("\n")))
     var possible = creature.all()
@@ -324,9 +326,11 @@ fn expect_possibilities(paragraph: Str, possible: [Creature]) {
 
 test "thinking offers just the sizes, eye counts, gaits, foods and fears that fit the page, in order" (
   seed: u32,
-  picks: [u8; 7],
+  mix: Mix,
+  draw: u64,
 ) with scenarios {
-  actions = actions_for(picks)
+  var actions = draw_actions(mix, random.new(draw))
+  actions.truncate(7)  // There's no thinking after the last hour.
   with_game(() => {
     input = actions.map(action => "{line_for(action)}\nthink\n").join("")
     story = scenes(transcript("--seed {seed}", input))
@@ -367,9 +371,10 @@ fn Scene.events(self, action: Action) -> List<Action> {
 
 test "the creature at dawn did all that was printed, and all of it is explained" (
   seed: u32,
-  picks: [u8; 8],
+  mix: Mix,
+  draw: u64,
 ) with scenarios {
-  actions = actions_for(picks)
+  actions = draw_actions(mix, random.new(draw))
   with_game(() => {
     story = scenes(transcript("--seed {seed}", actions.map(line_for).join("\n")))
     expect story.size == 9 and story[8].heading == "--- Dawn ---"
@@ -447,13 +452,14 @@ fn hours_and_dawn(story: Str) -> List<Scene> {
 
 test "offers change nothing, and yes does just what typing the action plainly does" (
   seed: u32,
-  picks: [u8; 8],
-  guesses: [u8; 8],
+  mix: Mix,
+  draw: u64,
+  guess_draw: u64,
   detours: [Detour; 8],
 ) with scenarios {
-  actions = actions_for(picks)
+  actions = draw_actions(mix, random.new(draw))
   var input = ""
-  for at, guess in actions_for(guesses) {
+  for at, guess in draw_actions(mix, random.new(guess_draw)) {
     input.add("{line_for(guess)} zzz water\n")
     input.add(match detours[at] {
       :decline => "no\nyes\n"

@@ -1,6 +1,6 @@
 import ./deeds { Deed }
 import ./signs { Dread }
-import ./testing/samples { all_actions }
+import ./testing/samples { draw_actions }
 
 const listen = Action.deed(:listen)
 
@@ -36,8 +36,8 @@ test "three noises come unasked, and they go from eerie to dire to calm" (seed: 
 // Each of these nights tries eight different things, at random.
 fn sample_nights() -> List<Night> {
   List.filled_by(200, seed => {
-    var camp = Night.new(u64(seed)), rng = random.stream(1, seed)
-    for action in rng.sample(all_actions(), Hour.all.size) { _ = camp.act(action) }
+    var camp = Night.new(u64(seed))
+    for action in draw_actions(:all_different, random.stream(1, seed)) { _ = camp.act(action) }
     camp
   })
 }

@@ -1,7 +1,7 @@
 import server/scenarios
 import ./trials { Action }
 import ./testing/game { dialogue, scenes, transcript, with_game }
-import ./testing/samples { all_actions, all_trials, line_for }
+import ./testing/samples { all_trials, draw_actions, line_for }
 
 const bacon = Trial { action: :throw(:bacon), fire: :high }
 
@@ -532,22 +532,13 @@ test "a yes that would have come anyway changes nothing" with scenarios {
   })
 }
 
-// A night's actions, of which most are yes-or-no questions.
-fn mostly_guesses(seed: u64) -> List<Action> {
-  actions = all_actions()
-  guesses = actions.filter(action => action is :ask(:whether(_)))
-  choices = actions + guesses + guesses + guesses
-  var rng = random.stream(seed, 1)
-  Hour.all.map(_ => choices[rng.below(choices.size)])
-}
-
 test "a third no is printed only if no harmless creature would say yes, and every answer is true"
     with scenarios {
   set_time_limit(120s)
   with_game(() => {
     var given = 0, impossible = 0, harmful = 0
     for seed in 0..100 {
-      actions = mostly_guesses(u64(seed))
+      actions = draw_actions(:mostly_guesses, random.stream(u64(seed), 1))
       story = scenes(transcript("--seed {seed} Ann Bo Cy", actions.map(line_for).join("\n")))
       var possible = creature.all(), noes = 0
       for at, action in actions {

@@ -1,7 +1,9 @@
-// The actions that tests try, and a line to type for each.
+// The actions that tests try, a line to type for each, and nights that are drawn from them.
+import random { Rng }
 import ../creature { Appetite, Fear, Gait }
 import ../deeds { Deed }
 import ../fire { Fire }
+import ../hours { Hour }
 import ../noises { Noise }
 import ../questions { Guess, Question, Topic }
 import ../scraps { Scrap }
@@ -44,7 +46,23 @@ pub fn line_for(action: Action) -> Text {
   }
 }
 
-pub fn actions_for(picks: [u8]) -> List<Action> {
-  choices = all_actions()
-  picks.map(pick => choices[Int(pick) % choices.size])
+// What a night's actions are like.
+pub type Mix =
+  | even            // Each is as likely as any other.
+  | all_different   // None is repeated.
+  | repetitive      // Three are shared out among the hours.
+  | mostly_guesses  // Most are yes-or-no questions.
+
+// Returns an action for each hour of a night.
+pub fn draw_actions(mix: Mix, take rng: Rng) -> List<Action> {
+  actions = all_actions()
+  guesses = actions.filter(action => action is :ask(:whether(_)))
+  pool = match mix {
+    :even => actions
+    :all_different => return rng.sample(actions, Hour.all.size)
+    :repetitive => rng.sample(actions, 3)
+    :mostly_guesses => actions + guesses + guesses + guesses
+  }
+
+  Hour.all.map(_ => pool[rng.below(pool.size)])
 }
