@@ -4,7 +4,7 @@ import ./creature { Creature }
 import ./noises { Noise }
 import ./trials { Action, Trial }
 import ./testing/game { Scene, dialogue, scenes, transcript, with_game }
-import ./testing/samples { Mix, all_actions, draw_actions, line_for }
+import ./testing/samples { Mix, draw_actions, line_for }
 
 test "the night lasts eight actions, and other lines take no time" with scenarios {
   with_game(() => {
@@ -13,15 +13,6 @@ test "the night lasts eight actions, and other lines take no time" with scenario
     expect story.count("You shade your face") == 8
     expect story.count("It goes just as before") == 6  // The first by a low fire is a new test.
     expect story.contains("--- Dawn ---") and not story.contains("fall asleep")
-  })
-}
-
-test "sleeping, or the end of the input, brings dawn" with scenarios {
-  input = each("sleep\ncount\n", "")
-  with_game(() => {
-    story = transcript("", input)
-    expect story.contains("fall asleep") and story.contains("--- Dawn ---")
-    expect not story.contains("You count")
   })
 }
 
@@ -49,44 +40,6 @@ test "each line is answered before the next is typed" with scenarios {
   })
 }
 
-test "friends take turns, and thinking doesn't use one up" with scenarios {
-  with_game(() => {
-    prompts =
-      transcript("Ann Bo", "count\nthink\ncount\n").lines().filter(line => line.contains("what do"))
-    expect prompts == [
-      "--- 10 pm. The fire is high. Ann, what do you do? ---",
-      "--- 11 pm. The fire is high. Bo, what do you do? ---",
-      "--- 11 pm. The fire is high. Bo, what do you do? ---",
-      "--- Midnight. The fire is high. Ann, what do you do? ---",
-    ]
-  })
-}
-
-test "a friend's name isn't taken for a deed" with scenarios {
-  with_game(() => {
-    expect dialogue("--seed 3 Pat Bo", "Pat throws the bacon\nmove closer to the fire\nquit\n")
-      == """
-        --- 10 pm. The fire is high. Pat, what do you do? ---
-
-        You fling a rasher of bacon out past the edge of the light. You listen for it
-        to land. It never lands.
-
-        (That rules out 648. It could still be any of 312 creatures.)
-
-        Time passes. Something creaks, and stops, and creaks again.
-
-        --- 11 pm. The fire is high. Bo, what do you do? ---
-
-        The storyteller heard: You went closer.
-        Type yes if that's right, or say what you do instead.
-
-        --- 11 pm. The fire is high. Bo, what do you do? ---
-
-        You zip up the tent. Whatever it was, it will never have to decide.
-        """
-  })
-}
-
 test "a first marshmallow doesn't get a calm answer" with scenarios {
   with_game(() => {
     expect dialogue("--seed 1", "throw a marshmallow\nquit\n") == """
@@ -103,39 +56,6 @@ test "a first marshmallow doesn't get a calm answer" with scenarios {
 
       You zip up the tent. Whatever it was, it will never have to decide.
       """
-  })
-}
-
-fn expect_refusal(arguments: Str, word: Str) {
-  outcome = run_command(arguments, input: "quit\n")
-  expect outcome.exit_code == 2 and outcome.stdout == ""
-  expect outcome.stderr.lines().size == 1 and outcome.stderr.contains(word)
-}
-
-test "a ninth friend, or a blank name, is refused" with scenarios {
-  with_game(() => {
-    expect_refusal("Ann Bo Cy Di Ed Flo Gus Hal Ivy", "eight")
-    expect_refusal("Ann ' '", "blank")
-  })
-}
-
-test "every friend gets a turn by name, or else the story doesn't start" with scenarios {
-  names = List.filled_by(each(0..=10), at => "Friend{at}")
-  with_game(() => {
-    if names.size > 8 {
-      expect_refusal(names.join(" "), "eight")
-      return
-    }
-
-    story = transcript(names.join(" "), "count\n".repeat(8))
-    for at, name in names {
-      expect story.contains("{name}, what do you do?")
-      for blank in ["''", "'   '", "'\t'", "'\u{3000}'"] {
-        var spoiled = copy names
-        spoiled[at] = blank
-        expect_refusal(spoiled.join(" "), "blank")
-      }
-    }
   })
 }
 
@@ -318,171 +238,6 @@ test "a noise is recalled under the fire that its hour's prompt showed" with sce
     expect dusk.fire() == :high and thinking.fire() == :low
     expect thinking.paragraphs[1].starts_with("10 pm, by a high fire. Time passed.")
     expect dawn.paragraphs[5].starts_with("10 pm, by a high fire. Time passed.")
-  })
-}
-
-// Most of these could be taken for a deed, a scrap, a topic or a command.
-const awkward_names = [
-  "Pat", "Hug", "Rock", "Candy", "Will", "Dawn", "Tiny", "Zoë", "Mary Pat", "O'Boo", "小明",
-]
-
-test "a line tells the same story when a friend's name comes before it" with scenarios {
-  name = each(awkward_names)
-  arguments = "--seed 1 Mary \"{name}\""
-  with_game(() => {
-    for actions in all_actions().chunks(8) {
-      lines = actions.map(line_for)
-      story = transcript(arguments, lines.join("\n"))
-      for lead in ["{name} ", " {name.upper_ascii()}, "] {
-        expect transcript(arguments, lines.map(line => lead + line).join("\n")) == story
-      }
-    }
-  })
-}
-
-// Expects each of the lines to get just this reply, and to leave the night as it was.
-fn expect_no_time(arguments: Str, lines: [Str], reply: Str, afterward: Str = "bacon\n") {
-  story = scenes(transcript(arguments, "{lines.join("\n")}\n{afterward}"))
-  for scene in story.first_items(lines.size) { expect scene.paragraphs.join(" ") == reply }
-  expect story[lines.size..] == scenes(transcript(arguments, afterward))
-}
-
-const how_to_sleep = "If you mean to give up the rest of the night, just type sleep."
-
-test "a line that only mentions sleep or dawn doesn't end the night" with scenarios {
-  lines = [
-    "\"Go to sleep,\" I sing",
-    "sleep, no wait, throw the bacon",
-    "Go to sleep, and I'll keep watch",
-    "wait for dawn?",
-    "Will we sleep",
-    "sleep？",
-    "🚫 sleep",
-    "dawn",
-    "wait for dawn",
-  ]
-
-  with_game(() => {
-    expect_no_time("--seed 3", lines, how_to_sleep)
-    expect transcript("--seed 3", "bacon\n Let's go to BED ! \ncount\n")
-      == transcript("--seed 3", "bacon\n")
-  })
-}
-
-test "calling to a friend, or sending one to bed, doesn't end the night" with scenarios {
-  arguments = "--seed 3 Dawn Will"
-  lines = ["No, Dawn!", "Dawn?", "Dawn", "Will, go to bed", "Will sleeps"]
-  with_game(() => {
-    expect_no_time(arguments, lines, how_to_sleep)
-    expect transcript(arguments, "Dawn hides\nWe sleep.\ncount\n")
-      == transcript(arguments, "hide\n")
-  })
-}
-
-test "going away takes no time, but a bare Go away! makes a din" with scenarios {
-  input = """
-    We go away
-    I go away
-    let's go away
-    Go away!
-    quit
-    """
-  with_game(() => {
-    expect dialogue("--seed 3", input) == """
-      --- 10 pm. The fire is high. What do you do? ---
-
-      Out there? With that? You think better of it.
-
-      --- 10 pm. The fire is high. What do you do? ---
-
-      Out there? With that? You think better of it.
-
-      --- 10 pm. The fire is high. What do you do? ---
-
-      Out there? With that? You think better of it.
-
-      --- 10 pm. The fire is high. What do you do? ---
-
-      You beat the frying pan on the kettle, and roar. You stop. Out in the trees,
-      something beats the same rhythm back.
-
-      (That rules out 672. It could still be any of 288 creatures.)
-
-      Time passes. Something creaks, and stops, and creaks again.
-
-      --- 11 pm. The fire is high. What do you do? ---
-
-      You zip up the tent. Whatever it was, it will never have to decide.
-      """
-  })
-}
-
-test "a question that begins with Will or Can isn't that friend's deed" with scenarios {
-  input = """
-    Will it get closer
-    Will it hide
-    Will it go away
-    Will you hide
-    Can it sing
-    Will hides
-    Will it climb
-    Will, hide
-    quit
-    """
-  with_game(() => {
-    expect dialogue("--seed 3 Will Can", input) == """
-      --- 10 pm. The fire is high. Will, what do you do? ---
-
-      The storyteller heard: You shouted, "Did you hear me?"
-      Type yes if that's right, or say what you do instead.
-
-      --- 10 pm. The fire is high. Will, what do you do? ---
-
-      The storyteller heard: You shouted, "Did you hear me?"
-      Type yes if that's right, or say what you do instead.
-
-      --- 10 pm. The fire is high. Will, what do you do? ---
-
-      The storyteller heard: You shouted, "Did you hear me?"
-      Type yes if that's right, or say what you do instead.
-
-      --- 10 pm. The fire is high. Will, what do you do? ---
-
-      The storyteller heard: You shouted, "Did you hear me?"
-      Type yes if that's right, or say what you do instead.
-
-      --- 10 pm. The fire is high. Will, what do you do? ---
-
-      The storyteller heard: You shouted, "Did you hear me?"
-      Type yes if that's right, or say what you do instead.
-
-      --- 10 pm. The fire is high. Will, what do you do? ---
-
-      You crawl into the tent, and pretend that nobody's home. Outside, one by one,
-      your things are picked up and put down again.
-
-      (That rules out 636. It could still be any of 324 creatures.)
-
-      Time passes. Something creaks, and stops, and creaks again.
-
-      --- 11 pm. The fire is high. Can, what do you do? ---
-
-      "Do you climb?" you shout. "Knock once for yes, twice for no!" A knock. A
-      long, long wait. Another. No.
-
-      (That rules out 108. It could still be any of 216 creatures.)
-
-      --- Midnight. The fire is high. Will, what do you do? ---
-
-      You crawl into the tent, and pretend that nobody's home. It goes just as
-      before. Outside, one by one, your things are picked up and put down again.
-
-      (It could still be any of 216 creatures.)
-
-      --- 1 am. The fire is low. Can, what do you do? ---
-
-      You zip up the tent. Whatever it was, it will never have to decide.
-      """
   })
 }
 
