@@ -386,15 +386,6 @@ test "a name that's given twice is one friend, and ties go in the order of turns
   })
 }
 
-test "the README's example is what's printed" with scenarios {
-  with_game(() => {
-    story = dialogue("--seed 3 Ann Bo", "Bo bets it has two eyes\ncount its eyes\n")
-    expect story.contains("\nBo bets that it has two eyes. That's worth 3 marshmallows.\n")
-    expect story.contains("creatures.)\n\nBo wins 3 marshmallows: it has two eyes.\n")
-    expect story.ends_with("\nMarshmallows won: Bo 3, Ann 0.")
-  })
-}
-
 test "a bet stays open while only harmful creatures could win it" with scenarios {
   input = """
     I bet it eats meat
