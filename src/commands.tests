@@ -13,6 +13,7 @@ test "scraps are thrown, in the campers' own words" {
 test "deeds are done, in the campers' own words" {
   expect parse(each("look", "peer into the dark")) == :act(:deed(:look))
   expect parse(each("listen", "do nothing", "wait")) == :act(:deed(:listen))
+  expect parse("don't move") == :act(:deed(:listen))
   expect parse(each("sing", "we all hum a tune")) == :act(:deed(:sing))
   expect parse(each("bang the pans", "shout", "yell GO AWAY")) == :act(:deed(:din))
   expect parse(each("hide", "run into the tent")) == :act(:deed(:hide))
@@ -21,11 +22,13 @@ test "deeds are done, in the campers' own words" {
   expect parse(each("stoke the fire", "feed the fire", "throw a log on the fire"))
     == :act(:deed(:stoke))
   expect parse(each("bank the fire", "put the fire out")) == :act(:deed(:bank))
+  expect parse("throw water on the fire") == :act(:deed(:bank))
 }
 
 test "eyes are counted" {
   expect parse(each("count", "count the eyes", "How many eyes?", "ask it how many eyes it has"))
     == :act(:count_eyes)
+  expect parse("do you have three eyes?") == :act(:count_eyes)
 }
 
 test "every question is understood as it's narrated" {
@@ -40,11 +43,14 @@ test "questions are asked, in the campers' own words" {
   expect parse("Don't you like the dark?") == :act(:ask(:whether(:fears(:dark))))
   expect parse("are you lonely") == :act(:ask(:whether(:fears(:solitude))))
   expect parse("Do you know any French?") == :act(:ask(:open(:other)))
+  expect parse(each("tell it a joke", "call out")) == :act(:ask(:open(:other)))
+  expect parse(each("what is that?", "are you a bear")) == :act(:ask(:open(:name)))
 }
 
 test "commands that take no time" {
   expect parse(each("help", "?", "", "  ", "What can we throw?")) == :help
   expect parse("Go to sleep.") == :sleep
+  expect parse("let's sleep") == :sleep
   expect parse(each("dawn", "wait for dawn", "wait until dawn")) == :unclear(:no_sleep)
   expect parse(each("think", "clues")) == :think
   expect parse("QUIT") == :quit
@@ -56,26 +62,18 @@ test "a line that isn't clear does nothing" {
   expect parse("throw the tent") == :unclear(:no_scrap)
   expect parse(each("don't throw the bacon", "Don’t count")) == :unclear(:negative)
   expect parse(each("xyzzy", "eat the bacon", "overthrow hamlet", "quit it")) == :unclear(:unknown)
-}
-
-test "a stray word doesn't spend the hour on the wrong thing" {
-  expect parse("throw water on the fire") == :act(:deed(:bank))
   expect parse("go into the woods") == :unclear(:unknown)
-  expect parse(each("wait, throw the bacon", "Look, just throw the bacon")) == :act(:throw(:bacon))
-  expect parse(each("tell it a joke", "call out")) == :act(:ask(:open(:other)))
-  expect parse(each("what is that?", "are you a bear")) == :act(:ask(:open(:name)))
-  expect parse("do you have three eyes?") == :act(:count_eyes)
-  expect parse("don't move") == :act(:deed(:listen))
-  expect parse("let's sleep") == :sleep
-  expect parse("don't go to sleep") == :unclear(:negative)
-  expect parse("where do you sleep?") == :act(:ask(:open(:other)))
 }
 
-test "a line does the first thing that it names" {
+test "an interjection isn't read as a deed" {
+  expect parse(each("wait, throw the bacon", "Look, just throw the bacon")) == :act(:throw(:bacon))
+}
+
+// The listener goes on to offer such a reading.
+test "a line that names two things is read as the first" {
   expect parse("sing, and then throw the bacon") == :act(:deed(:sing))
   expect parse("throw the bacon, and then sing") == :act(:throw(:bacon))
   expect parse("count its eyes and go to sleep") == :act(:count_eyes)
-  expect parse("go to sleep and count its eyes") == :unclear(:no_sleep)
 }
 
 test "his isn't the plural of hi" {
@@ -92,7 +90,7 @@ test "what comes later in a line doesn't take the first thing's place" {
   expect parse("throw it something and sit on a rock") == :unclear(:no_scrap)
 }
 
-test "of any two actions in one line, the first is taken" {
+test "of any two actions in one line, the first is the one that's read" {
   first = each(all_actions())
   for second in all_actions() {
     for joint in [" and ", " then ", ", then ", ", and then ", ". ", "; "] {
@@ -114,6 +112,9 @@ test "talking about sleep doesn't end the night" {
   expect parse(each("Should we sleep?", "sleep!?")) == :unclear(:no_sleep)
   expect parse(each("lie down and go to sleep", "it's time to sleep", "sleep till morning"))
     == :unclear(:no_sleep)
+  expect parse("go to sleep and count its eyes") == :unclear(:no_sleep)
+  expect parse("don't go to sleep") == :unclear(:negative)
+  expect parse("where do you sleep?") == :act(:ask(:open(:other)))
 }
 
 // There's no going back from the end of the night, so it mustn't come from a guess.
