@@ -21,7 +21,13 @@ test "a seed repeats its story" with scenarios {
     input = "throw bacon\ncount\n"
     expect transcript("--seed 7", input) == transcript("--seed 7", input)
     expect transcript("--seed 7", input) != transcript("--seed 8", input)
-    expect run_command("--seed -1").exit_code == 2
+  })
+}
+
+test "a negative seed is refused" with scenarios {
+  with_game(() => {
+    outcome = run_command("--seed -1", input: "quit\n")
+    expect outcome.exit_code == 2 and outcome.stderr.contains("seed")
   })
 }
 

@@ -161,3 +161,56 @@ test "a line tells the same story when a friend's name comes before it" with sce
     }
   })
 }
+
+test "a name may be part of another, or be a word of a bet or a question" with scenarios {
+  input = """
+    Bet hides
+    Zed bets it hops
+    Will, you hide
+    Mary, I ask if it hops
+    Mary Pat hides
+    Mary: pat it
+    quit
+    """
+  with_game(() => {
+    expect dialogue("--seed 3 Mary 'Mary Pat' Bet Will", input) == """
+      --- 10 pm. The fire is high. Mary, what do you do? ---
+
+      Bet on one thing that think lists, as in: I bet it hops.
+
+      --- 10 pm. The fire is high. Mary, what do you do? ---
+
+      The storyteller doesn't follow. Type help for some things to try.
+
+      --- 10 pm. The fire is high. Mary, what do you do? ---
+
+      The storyteller heard: You hid.
+      Type yes if that's right, or say what you do instead.
+
+      --- 10 pm. The fire is high. Mary, what do you do? ---
+
+      The storyteller heard: You shouted, "Do you hop?"
+      Type yes if that's right, or say what you do instead.
+
+      --- 10 pm. The fire is high. Mary, what do you do? ---
+
+      You crawl into the tent, and pretend that nobody's home. Outside, one by one,
+      your things are picked up and put down again.
+
+      (That rules out 636. It could still be any of 324 creatures.)
+
+      Time passes. Something creaks, and stops, and creaks again.
+
+      --- 11 pm. The fire is high. Mary Pat, what do you do? ---
+
+      You take three steps out from the fire, with one hand held out. Hot breath
+      falls on the back of your neck. You don't remember running back.
+
+      (That rules out 144. It could still be any of 180 creatures.)
+
+      --- Midnight. The fire is high. Bet, what do you do? ---
+
+      You zip up the tent. Whatever it was, it will never have to decide.
+      """
+  })
+}

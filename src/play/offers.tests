@@ -292,3 +292,71 @@ test "offers change nothing, and yes does just what typing the action plainly do
     expect hours_and_dawn(story) == scenes(transcript(arguments, actions.map(line_for).join("\n")))
   })
 }
+
+test "a line with two things in it is offered, but a greeting may lead into a question"
+    with scenarios {
+  input = """
+    wait, throw the bacon
+    yes please
+    sing, then throw the bacon
+     Yes! 
+    Hello, are you hungry?
+    What do the eyes want?
+    How many eyes do you have?
+    quit
+    """
+  with_game(() => {
+    expect dialogue("--seed 6", input) == """
+      --- 10 pm. The fire is high. What do you do? ---
+
+      The storyteller heard: You threw the bacon.
+      Type yes if that's right, or say what you do instead.
+
+      --- 10 pm. The fire is high. What do you do? ---
+
+      The storyteller doesn't follow. Type help for some things to try.
+
+      --- 10 pm. The fire is high. What do you do? ---
+
+      The storyteller heard: You sang.
+      Type yes if that's right, or say what you do instead.
+
+      --- 10 pm. The fire is high. What do you do? ---
+
+      You start a song. It comes out higher than you meant it to. A howl rises over
+      the second verse, and goes on long after you've stopped.
+
+      (That rules out 480. It could still be any of 480 creatures.)
+
+      Time passes. There is a slow scratching, like a fingernail on a door.
+
+      --- 11 pm. The fire is high. What do you do? ---
+
+      "Are you hungry?" you shout. A growl rolls out of the trees. You feel it in
+      your back teeth.
+
+      (That rules out 192. It could still be any of 288 creatures.)
+
+      --- Midnight. The fire is high. What do you do? ---
+
+      "What do you want?" you shout. The eyes travel slowly over the camp, and come
+      to rest on you.
+
+      (That rules out 48. It could still be any of 240 creatures.)
+
+      --- 1 am. The fire is low. What do you do? ---
+
+      You shade your face from the fire, and count. You count 7 eyes. You count
+      again, to be sure: 7.
+
+      (That rules out 136. It could still be any of 104 creatures.)
+
+      Time passes. You hear digging. It goes on for about as long as a grave would
+      take.
+
+      --- 2 am. The fire is low. What do you do? ---
+
+      You zip up the tent. Whatever it was, it will never have to decide.
+      """
+  })
+}

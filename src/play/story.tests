@@ -95,3 +95,208 @@ test "the creature at dawn did all that was printed, and all of it is explained"
     expect story[8].paragraphs[4..story[8].paragraphs.size - 1] == explanations
   })
 }
+
+test "a night can leave just one creature, which was both fed and frightened" with scenarios {
+  input = """
+    Do you prowl?
+    Do you climb?
+    Do you eat meat?
+    throw the bacon
+    hide
+    bang the pans
+    throw an ember
+    listen
+    """
+  with_game(() => {
+    expect dialogue("--seed 0", input) == """
+      --- 10 pm. The fire is high. What do you do? ---
+
+      "Do you prowl?" you shout. "Knock once for yes, twice for no!" A knock. A
+      long, long wait. Another. No.
+
+      (That rules out 240. It could still be any of 720 creatures.)
+
+      Time passes. There is a slow scratching, like a fingernail on a door.
+
+      --- 11 pm. The fire is high. What do you do? ---
+
+      "Do you climb?" you shout. "Knock once for yes, twice for no!" A knock. A
+      long, long wait. Another. No.
+
+      (That rules out 240. It could still be any of 480 creatures.)
+
+      --- Midnight. The fire is high. What do you do? ---
+
+      "Do you eat meat?" you shout. "Knock once for yes, twice for no!" One knock,
+      slow and heavy. Yes.
+
+      (That rules out 384. It could still be any of 96 creatures.)
+
+      --- 1 am. The fire is low. What do you do? ---
+
+      You fling a rasher of bacon out past the edge of the light. There is a wet
+      snap, and then a long, slow crunching.
+
+      (It could still be any of 96 creatures.)
+
+      Time passes. You hear digging. It goes on for about as long as a grave would
+      take.
+
+      --- 2 am. The fire is low. What do you do? ---
+
+      You crawl into the tent, and pretend that nobody's home. It grunts twenty
+      times, evenly, and goes to look behind the wrong bush.
+
+      (That rules out 78. It could still be any of 18 creatures.)
+
+      --- 3 am. The fire is low. What do you do? ---
+
+      You beat the frying pan on the kettle, and roar. When you stop, there's a
+      patter of what can only be applause.
+
+      (That rules out 14. It could still be any of 4 creatures.)
+
+      --- 4 am. The fire is low. What do you do? ---
+
+      You flick an ember out of the fire, in a long red arc. There's a yelp and a
+      scuffle, and the eyes reappear a long way back.
+
+      (That rules out 2. It could still be any of 2 creatures.)
+
+      Time passes. There's a soft thump, and a sound remarkably like "oof."
+
+      --- 5 am. The fire is low. What do you do? ---
+
+      You hold your breath, and listen. Thud. Thud. Thud. It is either your heart,
+      or it isn't. A few hours ago, that would have frozen your blood. Now you
+      almost smile.
+
+      (There is only one thing that it can be.)
+
+      --- Dawn ---
+
+      The dark thins to gray, the gray to green, and there it is, blinking: the
+      Least Flame-Shy Gristlehopper.
+
+            .---------------.
+            ( O O O O O O O )
+            (      vvv      )
+            '______| |______'
+                  (___)
+
+      It is the size of a teapot, and it has seven eyes. It hops on one broad foot,
+      eats nothing but meat, and is terribly afraid of fire.
+
+      And all at once, the night makes sense.
+
+      10 pm, by a high fire. You shouted, "Do you prowl?" A knock. A long, long
+      wait. Another. No.
+          It was proud to know the answer: it hops on one broad foot.
+
+      10 pm, by a high fire. Time passed. There is a slow scratching, like a
+      fingernail on a door.
+          It had an itch. With just the one foot, that means lying down first.
+
+      11 pm, by a high fire. You shouted, "Do you climb?" A knock. A long, long
+      wait. Another. No.
+          It was proud to know the answer: it hops on one broad foot.
+
+      Midnight, by a high fire. You shouted, "Do you eat meat?" One knock, slow and
+      heavy. Yes.
+          It was proud to know the answer: it eats meat.
+
+      1 am, by a low fire. You threw the bacon. There is a wet snap, and then a
+      long, slow crunching.
+          It loves meat, and nobody ever taught it to chew quietly.
+
+      1 am, by a low fire. Time passed. You hear digging. It goes on for about as
+      long as a grave would take.
+          It loves meat, and it had buried a sausage somewhere around there in June.
+
+      2 am, by a low fire. You hid. It grunts twenty times, evenly, and goes to look
+      behind the wrong bush.
+          It thought that this was hide-and-seek, at which it has never won.
+
+      3 am, by a low fire. You made a din. When you stop, there's a patter of what
+      can only be applause.
+          It thought that it was a concert. There wasn't a dry eye among the seven.
+
+      4 am, by a low fire. You threw an ember. There's a yelp and a scuffle, and the
+      eyes reappear a long way back.
+          It fears fire, and you threw some at it.
+
+      4 am, by a low fire. Time passed. There's a soft thump, and a sound remarkably
+      like "oof."
+          It dozed off in the middle of hopping.
+
+      5 am, by a low fire. You listened. Thud. Thud. Thud. It is either your heart,
+      or it isn't.
+          It was hopping on the spot, to keep warm.
+
+      You gave it the fright of its life, and also dinner. It weighs these up, and
+      leaves a rather good fir cone on your pillow before it goes.
+      """
+  })
+}
+
+test "a creature that was frightened and never fed backs away" with scenarios {
+  input = """
+    listen
+    bang the pans
+    """
+  with_game(() => {
+    expect dialogue("--seed 1", input) == """
+      --- 10 pm. The fire is high. What do you do? ---
+
+      You hold your breath, and listen. Thud. Thud. Thud. It is either your heart,
+      or it isn't.
+
+      (That rules out 624. It could still be any of 336 creatures.)
+
+      Time passes. There is a slow scratching, like a fingernail on a door.
+
+      --- 11 pm. The fire is high. What do you do? ---
+
+      You beat the frying pan on the kettle, and roar. Branches crack and splinter.
+      It is moving very fast, and you can't tell where.
+
+      (That rules out 180. It could still be any of 156 creatures.)
+
+      --- Midnight. The fire is high. What do you do? ---
+
+      Somehow, watched all the while, you fall asleep.
+
+      --- Dawn ---
+
+      The dark thins to gray, the gray to green, and there it is, blinking: the
+      Least Flinching Sockhopper.
+
+            .---------------.
+            ( O O O O O O O )
+            (      \\_/      )
+            '______| |______'
+                  (___)
+
+      It is the size of a teapot, and it has seven eyes. It hops on one broad foot,
+      eats nothing but socks, and is terribly afraid of loud noises.
+
+      And all at once, the night makes sense.
+
+      10 pm, by a high fire. You listened. Thud. Thud. Thud. It is either your
+      heart, or it isn't.
+          It was hopping on the spot, to keep warm.
+
+      10 pm, by a high fire. Time passed. There is a slow scratching, like a
+      fingernail on a door.
+          It had an itch. With just the one foot, that means lying down first.
+
+      11 pm, by a high fire. You made a din. Branches crack and splinter. It is
+      moving very fast, and you can't tell where.
+          It fears loud noises. It ran away, but it panicked and did so in a circle.
+
+      It backs away into the trees, without taking an eye off you. Tonight it will
+      tell the others about the things that it saw beside the fire, and none of them
+      will sleep.
+      """
+  })
+}
