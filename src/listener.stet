@@ -1,10 +1,24 @@
 // Hears each line in turn, and asks before an hour is spent on a guess.
 import ./betting
-import ./commands { Command }
 import ./naming { NamedLine }
+import ./parser { Meaning }
 import ./plain
+import ./replies { Puzzle }
 import ./sentence { Sentence }
+import ./sleep
+import ./traits { Trait }
 import ./trials { Action }
+
+// Only `act` takes an hour. An `offer` is an action that the listener isn't sure of.
+pub type Command =
+  | act(Action)
+  | offer(Action)
+  | bet(named: Text?, trait: Trait)  // It has the name of any friend that the line began with.
+  | think
+  | help
+  | sleep
+  | quit
+  | unclear(Puzzle)
 
 pub type Listener { pub readonly offer: Action? = none }  // What the latest line was taken to mean.
 
@@ -26,7 +40,7 @@ pub fn Listener.hear(edit self, line: Str, names: [Text]) -> Command {
   }
 
   // However a line is read, and whoever is playing, it brings sleep only if it asks for just that.
-  claim if result == :sleep { commands.asks_for_sleep(line) }
+  claim if result == :sleep { sleep.is_asked_for(line) }
 
   if @offer.take() is some(action) and answer_in(line) is some(answer) {
     return if answer == :yes { :act(action) } else { :unclear(:negative) }
@@ -49,6 +63,10 @@ fn answer_in(line: Str) -> Answer? {
 
 // Reads a line that isn't the answer to an offer.
 fn read(line: Str, names: [Text]) -> Command {
+  claim (result == :sleep) == sleep.is_asked_for(line)
+
+  if sleep.is_asked_for(line) { return :sleep }
+
   cuts = naming.cuts(line, names)
   read_bet(line, cuts) else command_for(best_reading(line, cuts), line, cuts)
 }
@@ -67,12 +85,12 @@ fn bet_on(terms: Str, named: Text?) -> Command {
 }
 
 // What some words mean, and whether that's an action which accounts for all of them.
-data Reading { meaning: Command, is_plain: Bool }
+data Reading { meaning: Meaning, is_plain: Bool }
 
 fn Reading.new(words: Str) -> Reading {
   claim result.is_plain == (result.meaning is :act(action) and plain.is_plain(words, action))
 
-  meaning = commands.parse(words)
+  meaning = parser.parse(words)
   Reading { meaning, is_plain: meaning is :act(action) and plain.is_plain(words, action) }
 }
 
@@ -99,7 +117,11 @@ fn command_for(reading: Reading, line: Str, cuts: [NamedLine]) -> Command {
   match reading.meaning {
     :act(action) if not reading.is_plain => :offer(action)
     :act(:ask(question)) if may_be_about_campers(line, cuts) => :offer(:ask(question))
-    else => reading.meaning
+    :act(action) => :act(action)
+    :think => :think
+    :help => :help
+    :quit => :quit
+    :unclear(puzzle) => :unclear(puzzle)
   }
 }
 

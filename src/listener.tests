@@ -3,6 +3,36 @@ import ./asking
 import ./creature { Fear }
 import ./testing/samples { all_actions, all_questions, line_for }
 
+test "however the campers say that they go away, it's the same as walking away" {
+  campers = each("I", "We", "let's", "let’s", "lets", "let us", "Ann and I", "Ann, we", "ok we")
+  for aside in ["", "all", "just", "all just", "now", "then", "please", "all together"] {
+    for ending in ["", "!", " now", " again, please"] {
+      for names in [["Ann", "Bo", "Cy"], ["I", "We", "Let's"]] {
+        for verb in ["walk", "go"] {
+          expect read("{campers} {aside} {verb} away{ending}", names.map(name => copy name))
+            == :unclear(:no_escape)
+        }
+      }
+    }
+  }
+}
+
+test "telling the creature to go away still makes a din" {
+  line = each(
+    "Go away!",
+    "please just go away",
+    "Ann, go away!",
+    "we yell go away",
+    "I shout: go away",
+    "we bang the pans, go away!",
+    "we scare it away",
+  )
+  expect read(line, ["Ann", "We"]) == :act(:deed(:din))
+  expect read(each("we make it go away", "we clap as we go away"), []) == :offer(:deed(:din))
+}
+
+// Answering an offer.
+
 fn after_offer(line: Str) -> Command {
   var listener = Listener.new()
   expect listener.hear("build a trap", []) == :offer(:deed(:stoke))
@@ -23,88 +53,19 @@ test "any other line drops the offer, and is read afresh" {
   expect listener.hear("yes", []) == fresh.hear("yes", [])
 }
 
+test "a bet drops an offer, even if it's refused" {
+  var listener = Listener.new()
+  _ = listener.hear("build a trap", [])
+  _ = listener.hear(each("I bet it hops", "bet"), [])
+  expect listener.hear("yes", []) == :unclear(:unknown)
+}
+
 test "with no offer, yes and no aren't understood" {
   var listener = Listener.new()
   expect listener.hear(each("yes", "y", "no", "n"), []) == :unclear(:unknown)
 }
 
-test "friends are named as they act, whoever's turn it is" {
-  names: List<Text> = ["Pat", "Bo"]
-  expect read(each("Pat throws the bacon", "pat: throw bacon", "Bo, bacon!"), names)
-    == :act(:throw(:bacon))
-  expect read(each("Pat goes closer", "Bo pats it"), names) == :act(:deed(:approach))
-  expect read("Pat tends the fire", names) == :act(:deed(:stoke))
-  expect read("Bo banks it down", names) == :act(:deed(:bank))
-  expect read("Pat builds a trap", names) == :offer(:deed(:stoke))
-  expect read("Bo can you fly?", names) == :offer(:ask(:open(:other)))
-}
-
-test "a name is only passed over as a whole word, at the start, and before an action" {
-  line = each("pat it", "Pat dances", "Bob hides", "Bo's hiding", "boo", "hide Bo", "Bo quit", "Bo")
-  expect read(line, ["Pat", "Bo"]) == read(line, [])
-}
-
-test "no friend's name spoils a line that begins with that word" {
-  action = each(all_actions())
-  line = line_for(action)
-  expect read(line, [copy line.cut(' ').0]) == :act(action)
-}
-
-test "any line can be read, whatever the friends are called" (name: Text, rest: Text) {
-  _ = read(name + rest, [name])
-}
-
-// Each way to write a part of a line about sleep, and whether README.md's rule allows it.
-const margins = [
-  ("", true),
-  (" ", true),
-  ("!", true),
-  (" . !. ", true),
-  ("?", false),
-  ("？", false),
-  ("\"", false),
-  (" 🚫 ", false),
-  (" 不要 ", false),
-  (", no, ", false),
-  (" Will ", false),
-  (". Sing. ", false),
-]
-
-const sleepers = [
-  ("", true),
-  ("I ", true),
-  ("we ", true),
-  ("lets ", true),
-  ("Let's ", true),
-  ("LET’S ", true),
-  ("let us ", false),
-  ("I'll ", false),
-  ("we all ", false),
-  ("I we ", false),
-  ("we, ", false),
-]
-
-const bedtimes = [
-  ("sleep", true),
-  ("Go to SLEEP", true),
-  ("go to bed", true),
-  ("sleeps", false),
-  ("go sleep", false),
-  ("go to. sleep", false),
-  ("dawn", false),
-  ("wait for dawn", false),
-]
-
-test "a line brings sleep just when all of its parts are as the rule says" {
-  (before, is_before_allowed) = each(margins)
-  (bedtime, is_bedtime_allowed) = each(bedtimes)
-  for (sleeper, is_sleeper_allowed) in sleepers {
-    for (after, is_after_allowed) in margins {
-      expect (read("{before}{sleeper}{bedtime}{after}", ["Will", "Dawn", "We"]) == :sleep)
-        == (is_before_allowed and is_sleeper_allowed and is_bedtime_allowed and is_after_allowed)
-    }
-  }
-}
+// Which questions are offered. Whether a line is plain is tested in plain.tests.
 
 // Ways to ask how it feels about a thing, and whether a yes would mean that it fears that thing.
 const feelings = [
@@ -162,32 +123,28 @@ test "I or we doesn't hold up a deed, nor a question in which it isn't the secon
   expect read("Ann, are you bigger than I am?", ["Ann"]) == :act(:ask(:whether(:is_big)))
 }
 
-test "however the campers say that they go away, it's the same as walking away" {
-  campers = each("I", "We", "let's", "let’s", "lets", "let us", "Ann and I", "Ann, we", "ok we")
-  for aside in ["", "all", "just", "all just", "now", "then", "please", "all together"] {
-    for ending in ["", "!", " now", " again, please"] {
-      for names in [["Ann", "Bo", "Cy"], ["I", "We", "Let's"]] {
-        for verb in ["walk", "go"] {
-          expect read("{campers} {aside} {verb} away{ending}", names.map(name => copy name))
-            == :unclear(:no_escape)
-        }
-      }
-    }
-  }
+// Lines that begin with a friend's name.
+
+test "friends are named as they act, whoever's turn it is" {
+  names: List<Text> = ["Pat", "Bo"]
+  expect read(each("Pat throws the bacon", "pat: throw bacon", "Bo, bacon!"), names)
+    == :act(:throw(:bacon))
+  expect read(each("Pat goes closer", "Bo pats it"), names) == :act(:deed(:approach))
+  expect read("Pat tends the fire", names) == :act(:deed(:stoke))
+  expect read("Bo banks it down", names) == :act(:deed(:bank))
+  expect read("Pat builds a trap", names) == :offer(:deed(:stoke))
+  expect read("Bo can you fly?", names) == :offer(:ask(:open(:other)))
 }
 
-test "telling the creature to go away still makes a din" {
-  line = each(
-    "Go away!",
-    "please just go away",
-    "Ann, go away!",
-    "we yell go away",
-    "I shout: go away",
-    "we bang the pans, go away!",
-    "we scare it away",
-  )
-  expect read(line, ["Ann", "We"]) == :act(:deed(:din))
-  expect read(each("we make it go away", "we clap as we go away"), []) == :offer(:deed(:din))
+test "a name is only passed over as a whole word, at the start, and before an action" {
+  line = each("pat it", "Pat dances", "Bob hides", "Bo's hiding", "boo", "hide Bo", "Bo quit", "Bo")
+  expect read(line, ["Pat", "Bo"]) == read(line, [])
+}
+
+test "no friend's name spoils a line that begins with that word" {
+  action = each(all_actions())
+  line = line_for(action)
+  expect read(line, [copy line.cut(' ').0]) == :act(action)
 }
 
 test "a question about the creature is read the same, whoever is playing" {
@@ -210,6 +167,12 @@ test "a friend whose name could begin a question can still be spoken to" {
   expect read("{name} bets it hops", names) == :bet(name, :gait(:hops))
 }
 
+test "any line can be read, whatever the friends are called" (name: Text, rest: Text) {
+  _ = read(name + rest, [name])
+}
+
+// Bets, and whose they are.
+
 test "a bet is never an action, whoever makes it" {
   line = each("bet ", "Pat bets ", "bo: I bet ", "Bet ") + line_for(each(all_actions()))
   expect read(line, ["Pat", "Bo", "Bet"]) is :bet(_, _) | :unclear(:no_trait)
@@ -226,55 +189,4 @@ test "a bet has the name of the friend that it begins with" {
 
 test "a stranger's name doesn't begin a bet" {
   expect read(each("Bob bets it hops", "小明 bets it hops"), ["Bo"]) == :unclear(:unknown)
-}
-
-test "a bet drops an offer, even if it's refused" {
-  var listener = Listener.new()
-  _ = listener.hear("build a trap", [])
-  _ = listener.hear(each("I bet it hops", "bet"), [])
-  expect listener.hear("yes", []) == :unclear(:unknown)
-}
-
-// What help lists under one of its headings, in the order that it lists them.
-fn listed_in_help(heading: Str, next: Str) -> List<Text> {
-  (_, some(from_heading)) = commands.help.cut_text("\n  {heading} ") else panic("help has changed")
-  listing = from_heading.cut_text(next).0.replace("?", "?,").replace("...", "")
-  listing.split(',').map(phrase => copy phrase.trim()).filter(phrase => not phrase.is_empty())
-}
-
-test "all that help suggests is acted on at once" {
-  scraps = listed_in_help("throw", "\n  ask")
-  questions = listed_in_help("ask", "\n  study it")
-  deeds = listed_in_help("study it", "\n  or") + listed_in_help("or", "\nThese")
-  expect (scraps.size, questions.size, deeds.size) == (7, 6, 10)
-
-  for scrap in scraps {
-    expect read(scrap, []) is :act(:throw(_)) and read("throw {scrap}", []) == read(scrap, [])
-  }
-
-  for asked in questions {
-    expect read(asked, []) is :act(:ask(_)) and read("ask {asked}", []) == read(asked, [])
-  }
-
-  for deed in deeds { expect read(deed, []) is :act(_) }
-}
-
-test "help ends with a bet that can be placed" {
-  expect commands.help.ends_with(
-    "out).\nYou can also bet on what it is: I bet it hops. Early bets win the most."
-  )
-  expect read("I bet it hops.", []) == :bet(none, :gait(:hops))
-}
-
-const readme: [u8] = embed "../README.md"
-
-test "all that README.md suggests is acted on at once" {
-  text = readme.utf8_lossy().words().list().join(" ")
-  (_, some(rest)) = text.cut_text("in your own words: ") else panic("README.md has changed")
-  for phrase in rest.cut('.').0.replace(" or ", ", ").split_text(", ") {
-    // That one stands for any question, and the storyteller asks which.
-    if phrase != "shout a question" { expect read(phrase, []) is :act(_) }
-  }
-
-  expect read("throw it some bacon", []) == :act(:throw(:bacon))
 }

@@ -1,13 +1,14 @@
 import cli
 import io
 import printf
-import ./commands
 import ./dawn
 import ./friends
 import ./hours { Hour }
 import ./listener { Listener }
 import ./night { Night }
 import ./page
+import ./replies
+import ./sleep
 import ./storyteller { Storyteller }
 import ./trials
 
@@ -60,13 +61,12 @@ fn play(seed: u64, names: [Text]) {
   claim before Night.end(ending, _) {
     ending.hour is none
       or last io.Reader.read_line returned none
-      or (last io.Reader.read_line returned some(line)
-        and commands.asks_for_sleep(line.utf8_lossy()))
+      or (last io.Reader.read_line returned some(line) and sleep.is_asked_for(line.utf8_lossy()))
   }
 
   var camp = Night.new(seed), ear = Listener.new(), input = io.stdin()
   page.print(night.opening)
-  page.print([commands.help])
+  page.print([replies.help])
   while camp.hour is some(hour) {
     page.print([camp.prompt(hour, names)])
     line = input.read_line() else break
@@ -75,7 +75,7 @@ fn play(seed: u64, names: [Text]) {
       :offer(action) => page.print([listener.offer_text(action)])
       :bet(named, trait) => page.print([camp.bet(friends.bettor(named, hour, names), trait)])
       :think => page.print(camp.think())
-      :help => page.print([commands.help])
+      :help => page.print([replies.help])
       :unclear(puzzle) => page.print([puzzle.reply])
       :sleep => break
       :quit => {

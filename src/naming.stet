@@ -1,6 +1,6 @@
 // Says when the start of a line is a friend's name.
 import unicode
-import ./commands
+import ./parser
 import ./sentence { Sentence }
 
 // A line that's cut after a friend's name. The rest is in lower case.
@@ -33,8 +33,8 @@ fn is_used_as_name(name: Str, rest: Str) -> Bool {
   if unicode.is_letter(next) or next.is_digit() or next is '\'' | '’' { return false }
 
   word = Sentence(name)
-  if commands.is_who_leaves(word, rest) { return false }
+  if parser.is_who_leaves(word, rest) { return false }
 
   has_pause = unicode.trim(rest).get(0)?.is_letter() != true
-  has_pause or not commands.opens_question(word, rest)
+  has_pause or not parser.opens_question(word, rest)
 }

@@ -1,6 +1,6 @@
 // Says whether a line is plain enough to be acted on without asking first.
 import ./asking
-import ./commands
+import ./parser
 import ./deeds { Deed }
 import ./questions { Question, Topic }
 import ./sentence { Sentence }
@@ -15,7 +15,7 @@ pub fn is_plain(line: Str, action: Action) -> Bool {
   if action == :ask(:open(:other)) { return typed.is_just(asking.topic_phrases(:other)) }
 
   var phrases = "{filler}, {action_phrases(action)}"
-  if action is :deed(:stoke | :bank) and commands.is_thrown_on_fire(typed) {
+  if action is :deed(:stoke | :bank) and parser.is_thrown_on_fire(typed) {
     phrases += ", {throwing()}"
   }
 
@@ -31,18 +31,18 @@ const filler = "i, we, all, lets, let us, the, a, an, some, it, its, them, my, o
 fn action_phrases(action: Action) -> Text {
   match action {
     :count_eyes => "count, eye, how many, ask, do you have, does it have, it has, are there, your"
-    :throw(scrap) => "{throwing()}, {commands.scrap_phrases(scrap)}, {aims}, "
+    :throw(scrap) => "{throwing()}, {parser.scrap_phrases(scrap)}, {aims}, "
       + "put out, pick up, scrap of, piece, bit, of"
     :ask(question) => "{addressing}, {question_phrases(question)}"
-    :deed(deed) => "{commands.verb_phrases(:deed(deed))}, {companions(deed)}"
+    :deed(deed) => "{parser.verb_phrases(:deed(deed))}, {companions(deed)}"
     :overhear(_) => panic("a noise can't be typed")
   }
 }
 
-fn throwing() -> Text { commands.verb_phrases(:throw) }
+fn throwing() -> Text { parser.verb_phrases(:throw) }
 
 const aims = "the eye, its eye, the creature, the thing, toward, towards, into the dark"
-const onto_fire = "{commands.fire_words}, the ember, the coal, put, on, onto, in, into"
+const onto_fire = "{parser.fire_words}, the ember, the coal, put, on, onto, in, into"
 
 table companions(deed: Deed) -> Text {
   :look or :listen => aims

@@ -2,7 +2,7 @@ import ./scraps { Scrap }
 import ./testing/samples { all_actions, line_for }
 
 fn reads_plainly(line: Str) -> Bool {
-  :act(action) = commands.parse(line) else panic("the line should be read as an action")
+  :act(action) = parser.parse(line) else panic("the line should be read as an action")
   is_plain(line, action)
 }
 
@@ -12,7 +12,7 @@ test "each action's own line is plain, and so is each question as the story word
 
 test "the bare name of a scrap is plain" {
   scrap = each(Scrap.all)
-  for name in commands.scrap_phrases(scrap).split(',') { expect is_plain(name, :throw(scrap)) }
+  for name in parser.scrap_phrases(scrap).split(',') { expect is_plain(name, :throw(scrap)) }
   expect reads_plainly(scrap.noun) and reads_plainly("{scrap.name}s")
 }
 

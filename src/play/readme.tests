@@ -1,6 +1,6 @@
 // README.md shows what the program really does.
 import server/scenarios
-import ../testing/game { dialogue, scenes, transcript, with_game }
+import ../testing/game { dialogue, heard, scenes, transcript, with_game }
 
 test "the README's night is what's printed" with scenarios {
   with_game(() => {
@@ -24,4 +24,17 @@ test "the README's bet is what's printed" with scenarios {
     expect story.contains("creatures.)\n\nBo wins 3 marshmallows: it has two eyes.\n")
     expect story.ends_with("\nMarshmallows won: Bo 3, Ann 0.")
   })
+}
+
+const readme: [u8] = embed "../../README.md"
+
+test "all that README.md suggests is acted on at once" {
+  text = readme.utf8_lossy().words().list().join(" ")
+  (_, some(rest)) = text.cut_text("in your own words: ") else panic("README.md has changed")
+  for phrase in rest.cut('.').0.replace(" or ", ", ").split_text(", ") {
+    // That one stands for any question, and the storyteller asks which.
+    if phrase != "shout a question" { expect heard(phrase, []) is :act(_) }
+  }
+
+  expect heard("throw it some bacon", []) == :act(:throw(:bacon))
 }

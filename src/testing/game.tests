@@ -2,8 +2,15 @@
 import server/scenarios { run_command }
 import ../creature { Creature }
 import ../fire { Fire }
+import ../listener { Command, Listener }
 import ../main
 import ../trials { Action, Trial }
+
+// What a line calls for when no offer stands, for tests that don't need a whole night.
+pub fn heard(line: Str, names: [Text]) -> Command {
+  var ear = Listener.new()
+  ear.hear(line, names)
+}
 
 pub fn with_game(scene: fn()) { scenarios.run(main.main, autostart: false, scene) }
 

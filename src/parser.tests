@@ -49,8 +49,6 @@ test "questions are asked, in the campers' own words" {
 
 test "commands that take no time" {
   expect parse(each("help", "?", "", "  ", "What can we throw?")) == :help
-  expect parse("Go to sleep.") == :sleep
-  expect parse("let's sleep") == :sleep
   expect parse(each("dawn", "wait for dawn", "wait until dawn")) == :unclear(:no_sleep)
   expect parse(each("think", "clues")) == :think
   expect parse("QUIT") == :quit
@@ -115,17 +113,6 @@ test "talking about sleep doesn't end the night" {
   expect parse("go to sleep and count its eyes") == :unclear(:no_sleep)
   expect parse("don't go to sleep") == :unclear(:negative)
   expect parse("where do you sleep?") == :act(:ask(:open(:other)))
-}
-
-// There's no going back from the end of the night, so it mustn't come from a guess.
-test "a line that's only partly understood never ends the night" (letters: List<u8>, place: u8) {
-  line = each("sleep", "we go to sleep", "let's go to bed", "quit")
-  expect parse(line) is :sleep | :quit
-
-  var words = line.words().map(word => copy word), unknown = "zz"
-  for letter in letters { unknown.push('a' + letter % 26) }
-  words.insert(Int(place) % (words.size + 1), unknown)
-  expect parse(words.join(" ")) is not :sleep | :quit
 }
 
 test "a question that mentions a deed is asked, and not acted out" {
@@ -211,7 +198,7 @@ test "a scrap of bacon is bacon" {
 
 test "the scrap that's named is thrown, whatever other scraps are mentioned around it" {
   scrap = each(Scrap.all)
-  thrown = Command.act(:throw(scrap))
+  thrown = Meaning.act(:throw(scrap))
   for kind in ["scrap of", "crumb of", "leftover", "shiny", "burning", "sweet", "tin", "wool"] {
     expect parse("throw a {kind} {scrap.name}") == thrown
   }

@@ -1,51 +1,20 @@
-// Works out what the campers mean by a line.
+// Works out what the campers mean by a line, from its keywords. It knows nothing of friends, bets
+// or offers, and no keyword is enough to bring sleep. Those are all up to the listener.
 import ./asking
 import ./deeds { Deed }
+import ./replies { Puzzle }
 import ./scraps { Scrap }
 import ./sentence { Sentence, clauses }
-import ./traits { Trait }
 import ./trials { Action }
 
-// Only `act` takes an hour. The Listener makes an `offer` of an action that it isn't sure of.
-pub type Command =
-  | act(Action)
-  | offer(Action)
-  | bet(named: Text?, trait: Trait)  // It has the name of any friend that the line began with.
-  | think
-  | help
-  | sleep
-  | quit
-  | unclear(Puzzle)
-
-// Why a line can't be acted on.
-pub table Puzzle | reply: Str {
-  unknown        | "The storyteller doesn't follow. Type help for some things to try."
-  negative       | "Very wise. But what do you do instead?"
-  no_scrap       | "You have bacon, marshmallows, socks, spoons, embers, crusts and stones. Throw which?"
-  no_escape      | "Out there? With that? You think better of it."
-  no_sleep       | "If you mean to give up the rest of the night, just type sleep."
-  no_question    | "Go on, then. Type the question, just as you would shout it."
-  no_trait       | "Bet on one thing that think lists, as in: I bet it hops."
-}
-
-pub const help = """
-  Say what you do, in your own words. Each thing you try takes an hour.
-    throw     bacon, a marshmallow, a sock, a spoon, an ember, a crust, a stone
-    ask       Who's there? What do you want? Are you big? Do you climb?
-              Do you eat socks? Are you afraid of the dark? ...
-    study it  count its eyes, look, listen, shine the flashlight, go closer
-    or        sing, bang the pans, hide, stoke the fire, bank the fire
-  These take no time: think (go over the clues), help, sleep (skip to dawn),
-  and quit (never find out).
-  You can also bet on what it is: I bet it hops. Early bets win the most.
-  """
+pub type Meaning = act(Action) | think | help | quit | unclear(Puzzle)
 
 // What a sentence can set out to do.
-pub type Verb = deed(Deed) | throw | count | ask | shout | flee | sleep
+pub type Verb = deed(Deed) | throw | count | ask | shout | flee | mention_sleep
 
 // The verb that's named earliest counts. Deeds win a tie, so that "feed the fire" isn't a throw.
 const verbs: List<Verb> =
-  Deed.all.map(deed => Verb.deed(deed)) + [:throw, :count, :ask, :shout, :flee, :sleep]
+  Deed.all.map(deed => Verb.deed(deed)) + [:throw, :count, :ask, :shout, :flee, :mention_sleep]
 
 pub table verb_phrases(verb: Verb) -> Text {
   :throw           => "throw, toss, fling, lob, chuck, hurl, flick, feed, give, offer, hold out"
@@ -53,7 +22,7 @@ pub table verb_phrases(verb: Verb) -> Text {
   :ask             => "{question_openers}, {asking.greetings}, {asking.speaking}"
   :shout           => asking.shouting
   :flee            => "run, flee, leave, escape, go home"
-  :sleep           => "sleep, go to bed"
+  :mention_sleep   => "sleep, go to bed"
   :deed(:look)     => "look, peer, stare, watch, examine, inspect, squint"
   :deed(:listen)   => "listen, wait, sit, freeze, be quiet, keep still, stay still, "
     + "do nothing, say nothing, dont move, do not move"
@@ -81,11 +50,7 @@ pub table scrap_phrases(scrap: Scrap) -> Text {
   :stone       => "stone, rock, pebble"
 }
 
-pub fn parse(line: Str) -> Command {
-  claim (result == :sleep) == asks_for_sleep(line)
-
-  if asks_for_sleep(line) { return :sleep }
-
+pub fn parse(line: Str) -> Meaning {
   sentence = first_part(without_interjection(line))
   if wants_help(sentence) { return :help }
   if sentence.is_just("think, clues, recap, remember") { return :think }
@@ -115,7 +80,7 @@ pub fn parse(line: Str) -> Command {
     :shout if is_question(sentence) => ask(sentence)
     :shout => :act(:deed(:din))
     :flee => :unclear(:no_escape)
-    :sleep => :unclear(:no_sleep)
+    :mention_sleep => :unclear(:no_sleep)
   }
 }
 
@@ -205,7 +170,7 @@ fn is_about_fire(sentence: Sentence) -> Bool {
     or sentence.without("it, and").is_just(verb_phrases(:deed(:bank)))
 }
 
-fn put_out_as_bait(sentence: Sentence, scrap: Scrap?) -> Command {
+fn put_out_as_bait(sentence: Sentence, scrap: Scrap?) -> Meaning {
   if scrap is some(named) and sentence.has("put out") { return :act(:throw(named)) }
   :unclear(:unknown)
 }
@@ -215,7 +180,7 @@ pub fn is_thrown_on_fire(sentence: Sentence) -> Bool {
   fire_words.split(',').any(fire => aim.has("on {fire}, onto {fire}, in {fire}, into {fire}"))
 }
 
-fn throw_on_fire(sentence: Sentence, scrap: Scrap?) -> Command {
+fn throw_on_fire(sentence: Sentence, scrap: Scrap?) -> Meaning {
   if sentence.has("water, sand, dirt, earth") { return :act(:deed(:bank)) }
   if scrap is none | some(:ember) { :act(:deed(:stoke)) } else { :unclear(:unknown) }
 }
@@ -264,20 +229,11 @@ fn wants_help(sentence: Sentence) -> Bool {
       and sentence.has("can i, can we, should i, should we, do i, do we"))
 }
 
-// Sleep can't be undone, so this goes by the line as it was typed. A Sentence would leave out other
-// clauses, symbols and emoji, any of which can change its meaning.
-pub fn asks_for_sleep(line: Str) -> Bool {
-  said = line.trim_chars(ascii_set(" .!")).lower_ascii()
-  ["", "i ", "we ", "lets ", "let's ", "let’s "].any(
-    lead => said.strip_prefix(lead) is some("sleep" | "go to sleep" | "go to bed")
-  )
-}
-
 fn is_question(sentence: Sentence) -> Bool {
   sentence.has_question_mark or sentence.has(verb_phrases(:ask)) or sentence.has("question")
 }
 
-fn ask(sentence: Sentence) -> Command {
+fn ask(sentence: Sentence) -> Meaning {
   if asking.is_about_eyes(sentence) { return :act(:count_eyes) }
   unfinished = "ask, ask it, ask the eyes, ask a question, ask it a question, shout a question"
   if sentence.is_just(unfinished) { return :unclear(:no_question) }
