@@ -1,5 +1,6 @@
 // Works out which question the campers mean to ask.
 import ./creature { Appetite, Fear, Gait }
+import ./question_forms { start_markers }
 import ./questions { Question, Topic }
 import ./sentence { Sentence }
 
@@ -46,14 +47,10 @@ pub table topic_phrases(topic: Topic) -> Text {
 pub const big_words = "big, bigger, large, larger, huge, tall, giant, size"
 pub const small_words = "small, smaller, little, tiny"
 
-pub const question_starts =
-  "who, what, why, where, when, which, how, if, whether, about, your, their, "
-    + "are, is, do, does, did, can, could, will, would"
-
 // In "shout into the dark, are you afraid of fire?", the dark is no part of the question.
 fn words_spoken(sentence: Sentence) -> Sentence {
-  if sentence.until(question_starts).has("{speaking}, {shouting}") {
-    sentence.starting_at(question_starts)
+  if sentence.until(start_markers).has("{speaking}, {shouting}") {
+    sentence.starting_at(start_markers)
   } else {
     sentence
   }
@@ -63,7 +60,7 @@ fn words_spoken(sentence: Sentence) -> Sentence {
 pub fn is_about_eyes(sentence: Sentence) -> Bool {
   spoken = words_spoken(sentence)
   if not spoken.has("the eye") { return spoken.has("eye") }
-  spoken.has(question_starts) and question_in(sentence) == :open(:other)
+  spoken.has(start_markers) and question_in(sentence) == :open(:other)
 }
 
 // The order matters: "will you eat us" is about harm, and "afraid of being alone" about a fear.

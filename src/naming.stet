@@ -1,6 +1,7 @@
 // Says when the start of a line is a friend's name.
 import unicode
 import ./parser
+import ./question_forms
 import ./sentence { Sentence }
 
 // A line that's cut after a friend's name. The rest is in lower case.
@@ -36,5 +37,5 @@ fn is_used_as_name(name: Str, rest: Str) -> Bool {
   if parser.is_who_leaves(word, rest) { return false }
 
   has_pause = unicode.trim(rest).get(0)?.is_letter() != true
-  has_pause or not parser.opens_question(word, rest)
+  has_pause or not question_forms.opens_question(word, rest)
 }

@@ -2,53 +2,14 @@
 // or offers, and no keyword is enough to bring sleep. Those are all up to the listener.
 import ./asking
 import ./deeds { Deed }
+import ./keywords { Verb, verb_phrases }
+import ./question_forms { asks_about_creature, could_be_question }
 import ./replies { Puzzle }
 import ./scraps { Scrap }
 import ./sentence { Sentence, clauses }
 import ./trials { Action }
 
 pub type Meaning = act(Action) | think | help | quit | unclear(Puzzle)
-
-// What a sentence can set out to do.
-pub type Verb = deed(Deed) | throw | count | ask | shout | flee | mention_sleep
-
-// The verb that's named earliest counts. Deeds win a tie, so that "feed the fire" isn't a throw.
-const verbs: List<Verb> =
-  Deed.all.map(deed => Verb.deed(deed)) + [:throw, :count, :ask, :shout, :flee, :mention_sleep]
-
-pub table verb_phrases(verb: Verb) -> Text {
-  :throw           => "throw, toss, fling, lob, chuck, hurl, flick, feed, give, offer, hold out"
-  :count           => "count"
-  :ask             => "{question_openers}, {asking.greetings}, {asking.speaking}"
-  :shout           => asking.shouting
-  :flee            => "run, flee, leave, escape, go home"
-  :mention_sleep   => "sleep, go to bed"
-  :deed(:look)     => "look, peer, stare, watch, examine, inspect, squint"
-  :deed(:listen)   => "listen, wait, sit, freeze, be quiet, keep still, stay still, "
-    + "do nothing, say nothing, dont move, do not move"
-  :deed(:sing)     => "sing, hum, whistle, song, lullaby, guitar"
-  :deed(:din)      =>
-    "bang, clap, din, scare, boo, shoo, go away, make noise, make a noise, make some noise"
-  :deed(:hide)     => "hide, into the tent, in the tent, run into the tent"
-  :deed(:approach) => "approach, closer, walk, toward, go to it, reach, touch, pet, pat, hug"
-  :deed(:shine)    => "shine, flashlight, torch, lantern, turn on the light"
-  :deed(:stoke)    => "stoke, feed the fire, feed fire, build, tend the fire, poke the fire, relight, "
-    + "add wood, more wood, wood on, firewood, log"
-  :deed(:bank)     => "bank, douse, smother, dim, extinguish, put out, put it out, fire out, fire down, fire die"
-}
-
-const question_openers = "who, whos, what, whats, why, where, how, are you, arent you, do you, "
-  + "dont you, can you, will you, would you, have you, did you, is it, does it, is there, are there"
-
-pub table scrap_phrases(scrap: Scrap) -> Text {
-  :bacon       => asking.food_phrases(:meat)
-  :marshmallow => asking.food_phrases(:sweets)
-  :sock        => asking.food_phrases(:wool)
-  :spoon       => asking.food_phrases(:tin)
-  :ember       => asking.food_phrases(:embers)
-  :crust       => "crust, bread, scrap, food, crumb, sandwich, leftover"
-  :stone       => "stone, rock, pebble"
-}
 
 pub fn parse(line: Str) -> Meaning {
   sentence = first_part(without_interjection(line))
@@ -57,14 +18,14 @@ pub fn parse(line: Str) -> Meaning {
   if sentence.is_just("quit, q, exit") { return :quit }
   if sentence.is_just("dawn, wait for dawn, wait until dawn") { return :unclear(:no_sleep) }
 
-  scrap = scrap_in(sentence)
-  verb = verb_in(sentence) else {
+  scrap = keywords.scrap_in(sentence)
+  verb = keywords.verb_in(sentence) else {
     // A bare "bacon" answers "Throw which?".
-    if scrap is some(named) and sentence.is_about(scrap_phrases(named)) {
+    if scrap is some(named) and sentence.is_about(keywords.scrap_phrases(named)) {
       return :act(:throw(named))
     }
 
-    return if is_question(sentence) { ask(sentence) } else { :unclear(:unknown) }
+    return if could_be_question(sentence) { ask(sentence) } else { :unclear(:unknown) }
   }
 
   if is_negated(sentence, verb) and not asks_about_creature(sentence) { return :unclear(:negative) }
@@ -77,57 +38,11 @@ pub fn parse(line: Str) -> Meaning {
     :throw => if scrap is some(named) { :act(:throw(named)) } else { :unclear(:no_scrap) }
     :count => :act(:count_eyes)
     :ask => ask(sentence)
-    :shout if is_question(sentence) => ask(sentence)
+    :shout if could_be_question(sentence) => ask(sentence)
     :shout => :act(:deed(:din))
     :flee => :unclear(:no_escape)
     :mention_sleep => :unclear(:no_sleep)
   }
-}
-
-// A line can have half a million clauses, so those that can't have a verb aren't searched for one.
-const verb_openers: Set<Text> =
-  sentence.first_words("{verbs.map(verb_phrases).join(", ")}, {auxiliaries}")
-
-fn verb_in(sentence: Sentence) -> Verb? {
-  if not sentence.has_any_word(verb_openers) { return none }
-  if asks_about_creature(sentence) { :ask } else { sentence.first_named(verbs, verb_phrases) }
-}
-
-// "Can it sing" and "You sing?" are questions, but "Can we sing?" is something to do.
-fn asks_about_creature(sentence: Sentence) -> Bool {
-  if begins_as_question(sentence) { return true }
-
-  sentence.has_question_mark
-    and sentence.first_named(verbs, verb_phrases) is some(verb)
-    and sentence.until("{verb_phrases(verb)}, i, we").has(creature_words)
-}
-
-fn begins_as_question(sentence: Sentence) -> Bool {
-  sentence.find(auxiliaries) == 0 and sentence.find(subjects) == 1
-}
-
-// Whether this word makes a question of what follows it, as "will" does of "it hide".
-pub fn opens_question(word: Sentence, rest: Str) -> Bool {
-  word.is_just(auxiliaries) and Sentence(rest).find(subjects) == 0
-}
-
-const auxiliaries =
-  "is, isnt, are, arent, was, wasnt, were, does, doesnt, did, didnt, has, hasnt, can, cant, "
-    + "could, couldnt, will, wont, would, wouldnt, should, might, must"
-
-const creature_words = "you, it, its, he, she, they, that, this, those, anyone, anybody, "
-  + "the creature, the thing, the eye"
-
-const subjects = "{creature_words}, there"
-
-// It's named after the verb, or else before, as in "pick up a stone and throw it". It isn't what
-// the campers aim at, or what they hold back.
-fn scrap_in(sentence: Sentence) -> Scrap? {
-  throws = verb_phrases(:throw)
-  held_back = "no, not, but, except"
-  thrown = sentence.starting_at(throws).until("and, at a, at an, at the, {held_back}")
-  asking.thing_in(thrown, Scrap.all, scrap_phrases)
-    else asking.thing_in(sentence.until("{throws}, {held_back}"), Scrap.all, scrap_phrases)
 }
 
 // "Walk away" isn't a step closer, though "shine a light to scare it away" does shine one.
@@ -189,7 +104,7 @@ fn throw_on_fire(sentence: Sentence, scrap: Scrap?) -> Meaning {
 fn first_part(line: Str) -> Sentence {
   var part = Sentence(""), has_verb = false, is_settled = false
   for clause in clauses(line) {
-    verb = verb_in(clause)
+    verb = keywords.verb_in(clause)
     is_new = if verb is some(:ask) { is_settled } else { verb is not none and has_verb }
     if is_new or (has_verb and clause.find("then") == 0) { break }
 
@@ -206,7 +121,8 @@ fn first_part(line: Str) -> Sentence {
 // "Hello, are you hungry?" and "shout, who's there?" are one question each.
 fn may_lead_into_question(clause: Sentence, verb: Verb) -> Bool {
   if verb is not :ask | :shout { return false }
-  has_topic = clause.has(asking.question_starts) and asking.question_in(clause) != :open(:other)
+  has_topic =
+    clause.has(question_forms.start_markers) and asking.question_in(clause) != :open(:other)
   clause.has(asking.greetings) or not (has_topic or clause.has_question_mark)
 }
 
@@ -227,10 +143,6 @@ fn wants_help(sentence: Sentence) -> Bool {
     or sentence.is_just("help, h, help me, commands, hint, inventory, what now")
     or (sentence.find("what, how") == 0
       and sentence.has("can i, can we, should i, should we, do i, do we"))
-}
-
-fn is_question(sentence: Sentence) -> Bool {
-  sentence.has_question_mark or sentence.has(verb_phrases(:ask)) or sentence.has("question")
 }
 
 fn ask(sentence: Sentence) -> Meaning {

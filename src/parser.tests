@@ -127,7 +127,7 @@ test "a question that mentions a deed is asked, and not acted out" {
 test "a question about the creature is asked, whatever deed it mentions" {
   opener = each("can", "could", "will", "won't", "would", "did", "didn't", "does", "might", "must")
   subject = each("you", "it", "he", "she", "they", "that thing", "the creature", "anyone")
-  for verb in verbs {
+  for verb in keywords.verbs {
     for phrase in verb_phrases(verb).split(',') {
       expect parse("{opener} {subject} {phrase} the bacon?") is :act(:ask(_))
     }

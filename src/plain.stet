@@ -1,5 +1,6 @@
 // Says whether a line is plain enough to be acted on without asking first.
 import ./asking
+import ./keywords
 import ./parser
 import ./deeds { Deed }
 import ./questions { Question, Topic }
@@ -31,15 +32,15 @@ const filler = "i, we, all, lets, let us, the, a, an, some, it, its, them, my, o
 fn action_phrases(action: Action) -> Text {
   match action {
     :count_eyes => "count, eye, how many, ask, do you have, does it have, it has, are there, your"
-    :throw(scrap) => "{throwing()}, {parser.scrap_phrases(scrap)}, {aims}, "
+    :throw(scrap) => "{throwing()}, {keywords.scrap_phrases(scrap)}, {aims}, "
       + "put out, pick up, scrap of, piece, bit, of"
     :ask(question) => "{addressing}, {question_phrases(question)}"
-    :deed(deed) => "{parser.verb_phrases(:deed(deed))}, {companions(deed)}"
+    :deed(deed) => "{keywords.verb_phrases(:deed(deed))}, {companions(deed)}"
     :overhear(_) => panic("a noise can't be typed")
   }
 }
 
-fn throwing() -> Text { parser.verb_phrases(:throw) }
+fn throwing() -> Text { keywords.verb_phrases(:throw) }
 
 const aims = "the eye, its eye, the creature, the thing, toward, towards, into the dark"
 const onto_fire = "{parser.fire_words}, the ember, the coal, put, on, onto, in, into"

@@ -12,7 +12,7 @@ test "each action's own line is plain, and so is each question as the story word
 
 test "the bare name of a scrap is plain" {
   scrap = each(Scrap.all)
-  for name in parser.scrap_phrases(scrap).split(',') { expect is_plain(name, :throw(scrap)) }
+  for name in keywords.scrap_phrases(scrap).split(',') { expect is_plain(name, :throw(scrap)) }
   expect reads_plainly(scrap.noun) and reads_plainly("{scrap.name}s")
 }
 
