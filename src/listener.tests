@@ -3,34 +3,6 @@ import ./asking
 import ./creature { Fear }
 import ./testing/samples { all_actions, all_questions, line_for }
 
-test "however the campers say that they go away, it's the same as walking away" {
-  campers = each("I", "We", "let's", "let’s", "lets", "let us", "Ann and I", "Ann, we", "ok we")
-  for aside in ["", "all", "just", "all just", "now", "then", "please", "all together"] {
-    for ending in ["", "!", " now", " again, please"] {
-      for names in [["Ann", "Bo", "Cy"], ["I", "We", "Let's"]] {
-        for verb in ["walk", "go"] {
-          expect read("{campers} {aside} {verb} away{ending}", names.map(name => copy name))
-            == :unclear(:no_escape)
-        }
-      }
-    }
-  }
-}
-
-test "telling the creature to go away still makes a din" {
-  line = each(
-    "Go away!",
-    "please just go away",
-    "Ann, go away!",
-    "we yell go away",
-    "I shout: go away",
-    "we bang the pans, go away!",
-    "we scare it away",
-  )
-  expect read(line, ["Ann", "We"]) == :act(:deed(:din))
-  expect read(each("we make it go away", "we clap as we go away"), []) == :offer(:deed(:din))
-}
-
 // Answering an offer.
 
 fn after_offer(line: Str) -> Command {

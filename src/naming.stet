@@ -1,7 +1,7 @@
 // Says when the start of a line is a friend's name.
 import unicode
-import ./parser
 import ./question_forms
+import ./retreat
 import ./sentence { Sentence }
 
 // A line that's cut after a friend's name. The rest is in lower case.
@@ -34,7 +34,7 @@ fn is_used_as_name(name: Str, rest: Str) -> Bool {
   if unicode.is_letter(next) or next.is_digit() or next is '\'' | '’' { return false }
 
   word = Sentence(name)
-  if parser.is_who_leaves(word, rest) { return false }
+  if retreat.is_who_leaves(word, rest) { return false }
 
   has_pause = unicode.trim(rest).get(0)?.is_letter() != true
   has_pause or not question_forms.opens_question(word, rest)

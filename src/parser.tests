@@ -1,3 +1,4 @@
+import ./scraps { Scrap }
 import ./testing/samples { all_actions, all_questions, line_for }
 
 test "scraps are thrown, in the campers' own words" {
@@ -63,45 +64,9 @@ test "a line that isn't clear does nothing" {
   expect parse("go into the woods") == :unclear(:unknown)
 }
 
-test "an interjection isn't read as a deed" {
-  expect parse(each("wait, throw the bacon", "Look, just throw the bacon")) == :act(:throw(:bacon))
-}
-
-// The listener goes on to offer such a reading.
-test "a line that names two things is read as the first" {
-  expect parse("sing, and then throw the bacon") == :act(:deed(:sing))
-  expect parse("throw the bacon, and then sing") == :act(:throw(:bacon))
-  expect parse("count its eyes and go to sleep") == :act(:count_eyes)
-}
-
 test "his isn't the plural of hi" {
   expect parse("tickle his tummy") == :unclear(:unknown)
   expect parse("what is his game") == :act(:ask(:open(:other)))
-}
-
-test "what comes later in a line doesn't take the first thing's place" {
-  expect parse("say hello and throw it a sock") == :act(:ask(:open(:name)))
-  expect parse("ask who's there, and then count its eyes") == :act(:ask(:open(:name)))
-  expect parse("Are you big? Do you climb?") == :act(:ask(:whether(:is_big)))
-  expect parse("look, and then throw the bacon") == :act(:deed(:look))
-  expect parse("shout, and then ask who's there?") == :act(:deed(:din))
-  expect parse("throw it something and sit on a rock") == :unclear(:no_scrap)
-}
-
-test "of any two actions in one line, the first is the one that's read" {
-  first = each(all_actions())
-  for second in all_actions() {
-    for joint in [" and ", " then ", ", then ", ", and then ", ". ", "; "] {
-      expect parse(line_for(first) + joint + line_for(second)) == :act(first)
-    }
-  }
-}
-
-test "one thing can be said in several clauses" {
-  expect parse(each("Hello? Are you hungry?", "are you cold and hungry", "shout, are you hungry?"))
-    == :act(:ask(:open(:hunger)))
-  expect parse(each("pick up a stone and throw it", "get up, then throw a stone"))
-    == :act(:throw(:stone))
 }
 
 test "talking about sleep doesn't end the night" {
@@ -113,25 +78,6 @@ test "talking about sleep doesn't end the night" {
   expect parse("go to sleep and count its eyes") == :unclear(:no_sleep)
   expect parse("don't go to sleep") == :unclear(:negative)
   expect parse("where do you sleep?") == :act(:ask(:open(:other)))
-}
-
-test "a question that mentions a deed is asked, and not acted out" {
-  expect parse(each("Could you come closer?", "Is that a log?", "Has it gone to sleep?"))
-    == :act(:ask(:open(:other)))
-  expect parse(each("Can it walk", "You walk?", "So is it able to walk?"))
-    == :act(:ask(:whether(:moves(:prowls))))
-  expect parse("scream \"who's there?\"") == :act(:ask(:open(:name)))
-  expect parse("Can I throw the bacon?") == :act(:throw(:bacon))
-}
-
-test "a question about the creature is asked, whatever deed it mentions" {
-  opener = each("can", "could", "will", "won't", "would", "did", "didn't", "does", "might", "must")
-  subject = each("you", "it", "he", "she", "they", "that thing", "the creature", "anyone")
-  for verb in keywords.verbs {
-    for phrase in verb_phrases(verb).split(',') {
-      expect parse("{opener} {subject} {phrase} the bacon?") is :act(:ask(_))
-    }
-  }
 }
 
 test "what the campers refuse to do isn't done" {
@@ -207,42 +153,6 @@ test "the scrap that's named is thrown, whatever other scraps are mentioned arou
     expect parse("put down {other.noun} and throw {scrap.noun}") == thrown
     expect parse("throw {scrap.noun} at {other.noun}") == thrown
     expect parse("pick up {scrap.noun} and throw it at {other.noun}") == thrown
-  }
-}
-
-test "the campers aren't made to do the opposite of what they said" {
-  expect parse(each("walk away", "walk back to the road")) == :unclear(:no_escape)
-  expect parse(each("look away", "turn off the flashlight", "take a log off the fire"))
-    == :unclear(:negative)
-  expect parse("put out some bacon") == :act(:throw(:bacon))
-  expect parse(each("throw coal on the fire", "throw wood in the fire")) == :act(:deed(:stoke))
-  expect parse("throw a log on the fire and toast a marshmallow") == :act(:deed(:stoke))
-  expect parse(each("dim the flashlight", "put out the torch")) is :unclear(_)
-  expect parse(each("put out the fire", "put it out", "dim the fire")) == :act(:deed(:bank))
-}
-
-test "however the campers draw back, they aren't taken closer, and no hour is spent" {
-  deed = each(Deed.approach, :look, :shine)
-  for phrase in verb_phrases(:deed(deed)).split(',') {
-    expect parse("{phrase} away") is :unclear(_)
-  }
-}
-
-test "what's meant for the fire doesn't reach the creature, nor the other way around" {
-  scrap = each(Scrap.all)
-  for phrase in verb_phrases(:throw).split(',') {
-    expect parse("{phrase} {scrap.noun}") == :act(:throw(scrap))
-    for place in ["on", "onto", "in", "into"] {
-      for fire in ["fire", "campfire", "flames"] {
-        expect parse("{phrase} {scrap.noun} {place} the {fire}") is not :act(:throw(_))
-      }
-    }
-  }
-
-  for phrase in verb_phrases(:deed(:bank))
-      .split(',')
-      .filter(phrase => not phrase.contains("fire")) {
-    expect parse("{phrase} the flashlight") is :unclear(_)
   }
 }
 

@@ -1,10 +1,10 @@
 // Says whether a line is plain enough to be acted on without asking first.
 import ./asking
 import ./keywords
-import ./parser
 import ./deeds { Deed }
 import ./questions { Question, Topic }
 import ./sentence { Sentence }
+import ./tending
 import ./trials { Action }
 
 // Whether each word of the line belongs to the action that it was read as, or is filler.
@@ -16,7 +16,7 @@ pub fn is_plain(line: Str, action: Action) -> Bool {
   if action == :ask(:open(:other)) { return typed.is_just(asking.topic_phrases(:other)) }
 
   var phrases = "{filler}, {action_phrases(action)}"
-  if action is :deed(:stoke | :bank) and parser.is_thrown_on_fire(typed) {
+  if action is :deed(:stoke | :bank) and tending.is_thrown_on_fire(typed) {
     phrases += ", {throwing()}"
   }
 
@@ -43,7 +43,7 @@ fn action_phrases(action: Action) -> Text {
 fn throwing() -> Text { keywords.verb_phrases(:throw) }
 
 const aims = "the eye, its eye, the creature, the thing, toward, towards, into the dark"
-const onto_fire = "{parser.fire_words}, the ember, the coal, put, on, onto, in, into"
+const onto_fire = "{tending.fire_words}, the ember, the coal, put, on, onto, in, into"
 
 table companions(deed: Deed) -> Text {
   :look or :listen => aims

@@ -1,3 +1,4 @@
+import ./parser
 import ./scraps { Scrap }
 import ./testing/samples { all_actions, line_for }
 
