@@ -36,7 +36,7 @@ pub fn trait_in(terms: Str) -> Trait? {
   if terms.chars.any(letter => Int(letter) > 127 and unicode.is_letter(letter)) { return none }
 
   gist = Sentence(terms).without(filler)
-  traits.all.first_where(trait => gist.is_about(wordings(trait)))
+  traits.all.first_where(trait => gist.is_nothing_but(wordings(trait)))
 }
 
 const filler = "that, you, on, it, its, creature, thing, is, has, got, the, a, an, of, being"

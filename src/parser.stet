@@ -22,7 +22,7 @@ pub fn parse(line: Str) -> Meaning {
   scrap = keywords.scrap_in(sentence)
   verb = keywords.verb_in(sentence) else {
     // A bare "bacon" answers "Throw which?".
-    if scrap is some(named) and sentence.is_about(keywords.scrap_phrases(named)) {
+    if scrap is some(named) and sentence.is_nothing_but(keywords.scrap_phrases(named)) {
       return :act(:throw(named))
     }
 

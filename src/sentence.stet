@@ -134,7 +134,7 @@ pub fn Sentence.is_just(self, phrases: Str) -> Bool {
 }
 
 // Whether the sentence is one of these things, such as "socks" or "a sock", and nothing more.
-pub fn Sentence.is_about(self, things: Str) -> Bool {
+pub fn Sentence.is_nothing_but(self, things: Str) -> Bool {
   named = @without("a, an, the, some").words.join(" ")
   things.split(',').any(thing => is_form_of(named, thing.trim()))
 }
