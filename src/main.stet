@@ -4,11 +4,11 @@ import printf
 import ./dawn
 import ./friends
 import ./hours { Hour }
-import ./listener { Listener }
+import ./reading/listener { Listener }
 import ./night { Night }
 import ./page
-import ./replies
-import ./sleep
+import ./reading/replies
+import ./reading/sleep
 import ./storyteller { Storyteller }
 import ./trials
 

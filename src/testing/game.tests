@@ -2,7 +2,7 @@
 import server/scenarios { run_command }
 import ../creature { Creature }
 import ../fire { Fire }
-import ../listener { Command, Listener }
+import ../reading/listener { Command, Listener }
 import ../main
 import ../trials { Action, Trial }
 

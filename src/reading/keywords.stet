@@ -1,8 +1,8 @@
 // The words that each verb and scrap is known by, and which of them a sentence names.
 import ./asking
-import ./deeds { Deed }
+import ../deeds { Deed }
 import ./question_forms
-import ./scraps { Scrap }
+import ../scraps { Scrap }
 import ./sentence { Sentence }
 
 // What a sentence can set out to do.

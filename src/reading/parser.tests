@@ -1,5 +1,5 @@
-import ./scraps { Scrap }
-import ./testing/samples { all_actions, all_questions, line_for }
+import ../scraps { Scrap }
+import ../testing/samples { all_actions, all_questions, line_for }
 
 test "scraps are thrown, in the campers' own words" {
   expect parse("throw bacon") == :act(:throw(:bacon))

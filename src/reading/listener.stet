@@ -6,8 +6,8 @@ import ./plain
 import ./replies { Puzzle }
 import ./sentence { Sentence }
 import ./sleep
-import ./traits { Trait }
-import ./trials { Action }
+import ../traits { Trait }
+import ../trials { Action }
 
 // Only `act` takes an hour. An `offer` is an action that the listener isn't sure of.
 pub type Command =

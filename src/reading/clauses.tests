@@ -1,5 +1,5 @@
 import ./parser { parse }
-import ./testing/samples { all_actions, line_for }
+import ../testing/samples { all_actions, line_for }
 
 test "an interjection isn't read as a deed" {
   expect parse(each("wait, throw the bacon", "Look, just throw the bacon")) == :act(:throw(:bacon))

@@ -1,7 +1,7 @@
 import unicode
 import ./asking
-import ./creature { Fear }
-import ./testing/samples { all_actions, all_questions, line_for }
+import ../creature { Fear }
+import ../testing/samples { all_actions, all_questions, line_for }
 
 // Answering an offer.
 

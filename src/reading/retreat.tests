@@ -1,5 +1,5 @@
 import ./parser { parse }
-import ./testing/game { heard }
+import ../testing/game { heard }
 
 test "the campers aren't made to do the opposite of what they said" {
   expect parse(each("walk away", "walk back to the road")) == :unclear(:no_escape)

@@ -1,4 +1,4 @@
-import ./testing/game { heard }
+import ../testing/game { heard }
 
 test "a line that says just that brings sleep" {
   expect heard(each("Go to sleep.", "let's sleep"), []) == :sleep

@@ -1,7 +1,7 @@
 // Works out which question the campers mean to ask.
-import ./creature { Appetite, Fear, Gait }
+import ../creature { Appetite, Fear, Gait }
 import ./question_forms { start_markers }
-import ./questions { Question, Topic }
+import ../questions { Question, Topic }
 import ./sentence { Sentence }
 
 pub table food_phrases(appetite: Appetite) -> Text {

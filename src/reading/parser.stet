@@ -8,7 +8,7 @@ import ./replies { Puzzle }
 import ./retreat
 import ./sentence { Sentence }
 import ./tending
-import ./trials { Action }
+import ../trials { Action }
 
 pub type Meaning = act(Action) | think | help | quit | unclear(Puzzle)
 

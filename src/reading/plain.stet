@@ -1,11 +1,11 @@
 // Says whether a line is plain enough to be acted on without asking first.
 import ./asking
 import ./keywords
-import ./deeds { Deed }
-import ./questions { Question, Topic }
+import ../deeds { Deed }
+import ../questions { Question, Topic }
 import ./sentence { Sentence }
 import ./tending
-import ./trials { Action }
+import ../trials { Action }
 
 // Whether each word of the line belongs to the action that it was read as, or is filler.
 pub fn is_plain(line: Str, action: Action) -> Bool {

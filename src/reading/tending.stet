@@ -1,8 +1,8 @@
 // Tells what's meant for the fire from what's meant for the creature, where they share a verb.
 import ./keywords { verb_phrases }
-import ./scraps { Scrap }
+import ../scraps { Scrap }
 import ./sentence { Sentence }
-import ./trials { Action }
+import ../trials { Action }
 
 pub const fire_words = "fire, campfire, flame"
 

@@ -1,6 +1,6 @@
 import ./parser
-import ./scraps { Scrap }
-import ./testing/samples { all_actions, line_for }
+import ../scraps { Scrap }
+import ../testing/samples { all_actions, line_for }
 
 fn reads_plainly(line: Str) -> Bool {
   :act(action) = parser.parse(line) else panic("the line should be read as an action")

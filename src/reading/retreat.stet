@@ -1,5 +1,5 @@
 // Says whether the campers are drawing back from a deed, or leaving, though they use its keywords.
-import ./deeds { Deed }
+import ../deeds { Deed }
 import ./keywords { verb_phrases }
 import ./sentence { Sentence }
 

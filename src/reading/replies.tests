@@ -1,4 +1,4 @@
-import ./testing/game { heard }
+import ../testing/game { heard }
 
 // What help lists under one of its headings, in the order that it lists them.
 fn listed_in_help(heading: Str, next: Str) -> List<Text> {

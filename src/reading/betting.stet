@@ -2,7 +2,7 @@
 import unicode
 import ./asking
 import ./sentence { Sentence }
-import ./traits { Trait }
+import ../traits { Trait }
 
 // Returns what follows "bet", "bets", "I bet" or "we bet", if the line begins with one of those.
 pub fn terms_in(line: Str) -> Str? {
