@@ -6,9 +6,9 @@ import ./traits { Trait }
 // The friend is none if no names were given.
 pub data Bet { friend: Text?, trait: Trait, worth: Size }
 
-// How many choices are left for the part that the trait belongs to.
+// A marshmallow for each choice that's left for the trait's part.
 pub fn worth(trait: Trait, suspects: [Creature]) -> Size {
-  Set.of(suspects.map(beast => trait.part().of(beast))).size
+  trait.part().choices_left(suspects).size
 }
 
 pub type Standing = open | won | lost

@@ -189,26 +189,18 @@ pub fn Night.think(self) -> List<Text> {
   claim if not @bets.is_empty() { result.last() == bets.listing(@bets, @teller.suspects) }
 
   suspects = @teller.suspects
-  possibilities = [
-    "For all that you know so far:",
-    "  It's the size of {alternatives(suspects, :bulk)}.",
-    "  It has {alternatives(suspects, :eyes)} eyes.",
-    "  It {alternatives(suspects, :gait)}.",
-    "  It eats {alternatives(suspects, :appetite)}.",
-    "  It fears {alternatives(suspects, :fear)}.",
-  ]
+  possibilities: List<Text> =
+    ["For all that you know so far:"] + Part.all.map(part => "  {alternatives(suspects, part)}")
 
   var thoughts = @teller.clues.map(clue => clue.recap()) + [possibilities.join("\n")]
   if not @bets.is_empty() { thoughts.push(bets.listing(@bets, suspects)) }
   thoughts
 }
 
-// The choices come in the order of all traits, so the clues can only take some out.
+// Returns a sentence such as "It has two or seven eyes."
 fn alternatives(suspects: [Creature], part: Part) -> Text {
-  traits.all
-    .filter(trait => trait.part() == part and suspects.any(beast => trait.is_true_of(beast)))
-    .map(trait => trait.label())
-    .join(" or ")
+  wording = part.wording(part.choices_left(suspects).map(trait => trait.label()).join(" or "))
+  "{wording[..1].upper_ascii()}{wording[1..]}."
 }
 
 pub fn Night.end(edit self, names: [Text]) -> List<Text> {

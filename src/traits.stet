@@ -44,6 +44,12 @@ pub fn Trait.is_true_of(self, beast: Creature) -> Bool {
   @part().of(beast) == self
 }
 
+// The choices that think lists for this part, and that a bet on it is worth the number of. They
+// come in the order of all traits, so the clues can only take some out.
+pub fn Part.choices_left(self, suspects: [Creature]) -> List<Trait> {
+  all.filter(trait => trait.part() == self and suspects.any(beast => trait.is_true_of(beast)))
+}
+
 // Some creature that has the trait.
 pub spec fn Trait.example(self) -> Creature {
   Creature {
@@ -64,10 +70,15 @@ pub table Trait.label(self) -> Text {
   :fear(fear)         => fear.cause
 }
 
-pub table Trait.wording(self) -> Text {
-  :bulk(bulk)         => "it's the size of {bulk.likeness}"
-  :eyes(eyes)         => "it has {eyes.name} eyes"
-  :gait(gait)         => "it {gait.name}"
-  :appetite(appetite) => "it eats {appetite.food}"
-  :fear(fear)         => "it fears {fear.cause}"
+// How to say that the creature has this choice for the part, or one of several that "or" joins.
+pub fn Part.wording(self, choice: Str) -> Text {
+  match self {
+    :bulk => "it's the size of {choice}"
+    :eyes => "it has {choice} eyes"
+    :gait => "it {choice}"
+    :appetite => "it eats {choice}"
+    :fear => "it fears {choice}"
+  }
 }
+
+pub fn Trait.wording(self) -> Text { @part().wording(@label()) }
