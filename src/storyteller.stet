@@ -195,14 +195,34 @@ fn best_for_story(outcomes: [Sign], hour: Hour, edit rng: Rng) -> Sign {
 // How many of the candidates would be left by this outcome.
 fn backers(outcomes: [Sign], sign: Sign) -> Size { outcomes.count(other => other == sign) }
 
-// How badly an outcome would suit the story, if it left this many harmless creatures. Keeping the
-// reserve comes before the mood, since a creature that's decided early leaves no choice of mood.
-fn misfit(hour: Hour, dread: Dread, left: Size) -> (Int, Int) {
-  shortfall = max(hour.reserve - left, 0)
+// How badly an outcome would suit the story. These are compared field by field, so keeping the
+// reserve comes before the mood. A creature that's decided early would leave no choice of mood.
+data Misfit {
+  shortfall: Int,  // How many more harmless creatures it would take to keep the reserve.
+  mood_rank: Int,
+}
 
-  // Dread comes before relief, so calm is the last resort of an eerie hour.
-  if shortfall == 0 and hour.mood == :eerie and dread == :calm { return (0, 2) }
-  (shortfall, (Int(dread) - Int(hour.mood)).abs())
+Misfit is Ordered
+
+// The misfit of an outcome that would leave this many harmless creatures.
+fn misfit(hour: Hour, dread: Dread, left: Size) -> Misfit {
+  shortfall = max(hour.reserve - left, 0)
+  Misfit { shortfall, mood_rank: mood_rank(hour.mood, dread, shortfall == 0) }
+}
+
+// Where an outcome's mood comes among an hour's choices, with 0 for the first. Dread comes before
+// relief, so an eerie hour takes dire over calm, unless neither keeps the reserve.
+table mood_rank(wanted: Dread, given: Dread, keeps_reserve: Bool) -> Int {
+  :eerie | :eerie | _     => 0
+  :eerie | :dire  | _     => 1
+  :eerie | :calm  | false => 1
+  :eerie | :calm  | true  => 2
+  :dire  | :dire  | _     => 0
+  :dire  | :eerie | _     => 1
+  :dire  | :calm  | _     => 2
+  :calm  | :calm  | _     => 0
+  :calm  | :eerie | _     => 1
+  :calm  | :dire  | _     => 2
 }
 
 // Two noes can turn a no into a yes, and do nothing else: the dice, and any other outcome, are as
