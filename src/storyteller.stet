@@ -39,7 +39,10 @@ pub spec fn is_yes_owed(clues: [Clue]) -> Bool {
 pub type Storyteller {
   pub readonly clues: List<Clue>,
   pub readonly suspects: List<Creature>,
-  past_suspects: List<List<Creature>>,  // Those that there were just before each clue.
+
+  // Those that there were just before each clue. They're kept only for `clue_against`, so that it
+  // can look back without trying the clues on every creature again.
+  past_suspects: List<List<Creature>>,
 }
   // At least one creature fits everything narrated so far, and relief is still possible.
   claim any beast in @suspects { beast.is_harmless() }
@@ -129,10 +132,22 @@ pub fn Storyteller.clue_against(self, trait: Trait) -> Clue? {
 
   if @suspects.any(beast => trait.is_true_of(beast)) { return none }
 
-  prove trait.is_true_of(trait.example()) and @past_suspects[0].has(trait.example())
+  prove trait.is_true_of(example_of(trait)) and @past_suspects[0].has(example_of(trait))
   at = @past_suspects.find_last_where(suspects => suspects.any(beast => trait.is_true_of(beast)))
     else panic("at dusk, it could have any trait")
   @clues[at]
+}
+
+// Some creature that has the trait. This is only for the proof of `clue_against`, which needs one
+// to show that every trait is possible at dusk.
+spec fn example_of(trait: Trait) -> Creature {
+  Creature {
+    bulk: if trait is :bulk(bulk) { bulk } else { :tiny },
+    eyes: if trait is :eyes(eyes) { eyes } else { :two },
+    gait: if trait is :gait(gait) { gait } else { :prowls },
+    appetite: if trait is :appetite(appetite) { appetite } else { :meat },
+    fear: if trait is :fear(fear) { fear } else { :fire },
+  }
 }
 
 // Settles on the creature that was out there all along.

@@ -50,17 +50,6 @@ pub fn Part.choices_left(self, suspects: [Creature]) -> List<Trait> {
   all.filter(trait => trait.part() == self and suspects.any(beast => trait.is_true_of(beast)))
 }
 
-// Some creature that has the trait.
-pub spec fn Trait.example(self) -> Creature {
-  Creature {
-    bulk: if self is :bulk(bulk) { bulk } else { :tiny },
-    eyes: if self is :eyes(eyes) { eyes } else { :two },
-    gait: if self is :gait(gait) { gait } else { :prowls },
-    appetite: if self is :appetite(appetite) { appetite } else { :meat },
-    fear: if self is :fear(fear) { fear } else { :fire },
-  }
-}
-
 // How think lists it among the other choices for its part.
 pub table Trait.label(self) -> Text {
   :bulk(bulk)         => bulk.likeness
