@@ -35,8 +35,7 @@ fn first_word(line: Str) -> (Text, Str) {
 pub fn trait_in(terms: Str) -> Trait? {
   if terms.chars.any(letter => Int(letter) > 127 and unicode.is_letter(letter)) { return none }
 
-  gist = Sentence(terms).without(filler)
-  traits.all.first_where(trait => gist.is_nothing_but(wordings(trait)))
+  Sentence(terms).without(filler).only_named(traits.all, wordings)
 }
 
 const filler = "that, you, on, it, its, creature, thing, is, has, got, the, a, an, of, being"

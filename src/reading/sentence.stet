@@ -134,8 +134,17 @@ pub fn Sentence.is_just(self, phrases: Str) -> Bool {
 }
 
 // Whether the sentence is one of these things, such as "socks" or "a sock", and nothing more.
-pub fn Sentence.is_nothing_but(self, things: Str) -> Bool {
-  named = @without("a, an, the, some").words.join(" ")
+pub fn Sentence.is_nothing_but(self, things: Str) -> Bool { is_one_of(@without_articles(), things) }
+
+// Returns the first choice that the sentence names, if it says nothing more.
+pub fn Sentence.only_named<T: Copy>(self, choices: [T], things: fn(T) -> Text) -> T? {
+  named = @without_articles()
+  choices.first_where(choice => is_one_of(named, things(choice)))
+}
+
+fn Sentence.without_articles(self) -> Text { @without("a, an, the, some").words.join(" ") }
+
+fn is_one_of(named: Str, things: Str) -> Bool {
   things.split(',').any(thing => is_form_of(named, thing.trim()))
 }
 
