@@ -28,6 +28,21 @@ test "the README's bet is what's printed" with scenarios {
 
 const readme: [u8] = embed "../../README.md"
 
+test "the README's example runs as it's shown" with scenarios {
+  text = readme.utf8_lossy()
+  (_, some(rest)) = text.cut_text("### An example\n") else panic("README.md has changed")
+  var input = "", shown = ""
+  for line in rest.cut_text("\n#").0.lines() {
+    if line.strip_prefix("    > ") is some(typed) {
+      input.add("{typed}\n")
+    } else if line.is_empty() or line.starts_with("    ") {
+      shown.add("{line.trim_prefix("    ")}\n")
+    }
+  }
+
+  with_game(() => { expect dialogue("--seed 3", input) == shown.trim() })
+}
+
 test "all that README.md suggests is acted on at once" {
   text = readme.utf8_lossy().words().list().join(" ")
   (_, some(rest)) = text.cut_text("in your own words: ") else panic("README.md has changed")
